@@ -1,0 +1,12 @@
+# Notes
+
+## Open questions
+- **Who is "the builder" that picks the node width and the padding?** I took it to be whoever writes this package, and not the caller who builds a tree. So neither is an option.
+- **How large is an address, and what is a zone?** SPEC.md doesn't say. An address is any Int, since postal codes of 11 digits don't fit in 32 bits. A zone is a u32.
+
+## Rules that must always hold
+1. A parcel goes to the zone of the range that covers its address, as a plain binary search would say, even at the range's first and last address.
+2. An address that no range covers has no zone. It never gets a neighbor's zone, or one from a node's padding.
+3. Ranges that share an address are refused, and the refusal names two that really do.
+4. Sound ranges are never refused, whatever order they come in.
+5. Ten million lookups among a hundred thousand ranges finish in seconds.

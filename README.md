@@ -1,0 +1,2 @@
+# zones
+Finds a parcel's delivery zone among a courier's address ranges.
