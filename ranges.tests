@@ -1,0 +1,57 @@
+fn span(first: Int, last: Int, zone: Zone = 1) -> AddressRange {
+  AddressRange { first, last, zone }
+}
+
+test "ranges come back in address order, and may touch" {
+  expect in_address_order([span(20, 29), span(-5, 9), span(10, 10)])
+    == [span(-5, 9), span(10, 10), span(20, 29)]
+  expect in_address_order([]).is_empty()
+}
+
+test "an overlap is refused, with each range's index in the caller's list" {
+  // One shared address, one range inside another, the same start, and an exact repeat.
+  clash = each(span(19, 25), span(12, 13), span(10, 10), span(10, 19))
+  expect in_address_order([span(50, 59), span(10, 19), span(0, 9), clash]) fails :overlap(
+    ListedRange { index: 1, .. },
+    ListedRange { index: 3, .. },
+  )
+}
+
+test "a range that holds several others is refused" {
+  everything = span(Int.min_value(), Int.max_value())
+  expect in_address_order([span(5, 6), span(1, 2), everything]) fails :overlap(
+    ListedRange { index: 2, .. },
+    ListedRange { index: 1, .. },
+  )
+}
+
+test "a backward range is refused" {
+  expect in_address_order([span(0, 9), span(11, 10)]) fails :backward(ListedRange { index: 1, .. })
+}
+
+fn refusal_text(ranges: [AddressRange]) -> Text {
+  _ = in_address_order(ranges) catch refusal { return "{refusal}" }
+  "accepted"
+}
+
+test "a refusal says which ranges to mend" {
+  expect refusal_text([span(150, 250, 2), span(100, 199, 7)])
+    == "range 1 (100 to 199, zone 7) and range 0 (150 to 250, zone 2) both cover address 150"
+  expect refusal_text([span(9, 3)]) == "range 0 (9 to 3, zone 1) ends before it starts"
+}
+
+test "three small ranges are refused just when an address is in two of them" {
+  var spans = List<AddressRange>()
+  for first in 0..5 {
+    for last in first..5 { spans.push(span(first, last)) }
+  }
+
+  for a in spans {
+    for b in spans {
+      for c in spans {
+        is_shared = [0, 1, 2, 3, 4].any(n => [a, b, c].count(r => r.first <= n <= r.last) > 1)
+        expect (refusal_text([a, b, c]) != "accepted") == is_shared
+      }
+    }
+  }
+}
