@@ -1,0 +1,31 @@
+// Builds a tree of the keys 0, 2, 4 and so on, and looks for each key and each gap.
+fn expect_every_rank(key_count: Int) {
+  tree = SearchTree.new(List.filled_by(key_count, i => 2 * i))
+  for i in 0..key_count {
+    expect tree.rank(2 * i) == i
+    expect tree.rank(2 * i + 1) == i + 1
+  }
+
+  expect tree.rank(Int.min_value()) == 0
+  expect tree.rank(Int.max_value()) == key_count
+}
+
+test "every rank is right, however full the last nodes are" {
+  for key_count in 0..=700 { expect_every_rank(key_count) }
+}
+
+test "every rank is right on both sides of a size that adds a level" {
+  full_size = each(5832, 52_488)
+  for key_count in full_size - 1..=full_size + 1 { expect_every_rank(key_count) }
+}
+
+test "a real key may equal the padding" {
+  key_count = each(1, 7, 8, 9, 72, 73)
+  tree = SearchTree.new(List.filled_by(key_count, i => Int.max_value() - (key_count - 1 - i)))
+  expect tree.rank(Int.max_value()) == key_count - 1
+}
+
+test "a rank is the number of smaller keys" (keys: List<Int>, other: Int) {
+  tree = SearchTree.new(keys.sorted())
+  for key in keys + [other] { expect tree.rank(key) == keys.count(each => each < key) }
+}
