@@ -30,18 +30,8 @@ Refusal is Shown {
 // Returns the ranges from the lowest to the highest, or refuses them.
 pub fn in_address_order(ranges: [AddressRange]) -> List<AddressRange> fails Refusal {
   claim succeeds == is_sound(ranges)
-  claim if fails Refusal.backward(listed) {
-    is_listed(listed, ranges) and listed.range.last < listed.range.first
-  }
-
-  claim if fails Refusal.overlap(lower, upper) {
-    is_listed(lower, ranges)
-      and is_listed(upper, ranges)
-      and lower.index != upper.index
-      and covers(lower.range, upper.range.first)
-      and covers(upper.range, upper.range.first)
-  }
-
+  claim if fails Refusal.backward(listed) { is_backward(listed, ranges) }
+  claim if fails Refusal.overlap(lower, upper) { is_clash(lower, upper, ranges) }
   claim if succeeds { is_ascending(result) }
   claim if succeeds {
     every range in ranges { result.has(range) }
@@ -86,6 +76,19 @@ pub spec fn is_ascending(ranges: [AddressRange]) -> Bool {
   }
 }
 
-pub spec fn is_listed(listed: ListedRange, ranges: [AddressRange]) -> Bool {
+pub spec fn is_backward(listed: ListedRange, ranges: [AddressRange]) -> Bool {
+  is_listed(listed, ranges) and listed.range.last < listed.range.first
+}
+
+// They're two different entries of the list, and both cover the address that the message names.
+pub spec fn is_clash(lower: ListedRange, upper: ListedRange, ranges: [AddressRange]) -> Bool {
+  is_listed(lower, ranges)
+    and is_listed(upper, ranges)
+    and lower.index != upper.index
+    and covers(lower.range, upper.range.first)
+    and covers(upper.range, upper.range.first)
+}
+
+spec fn is_listed(listed: ListedRange, ranges: [AddressRange]) -> Bool {
   0 <= listed.index < ranges.size and ranges[listed.index] == listed.range
 }

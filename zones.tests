@@ -1,0 +1,106 @@
+import random
+
+const lowest = Int.min_value()
+const highest = Int.max_value()
+
+fn span(first: Int, last: Int, zone: Zone) -> AddressRange { AddressRange { first, last, zone } }
+
+// The plain version, which says what every answer has to be.
+fn binary_search(sorted: [AddressRange], address: Int) -> Zone? {
+  var low = 0, high = sorted.size
+  while low < high {
+    middle = (low + high) / 2
+    range = sorted[middle]
+    if address < range.first {
+      high = middle
+    } else if address > range.last {
+      low = middle + 1
+    } else {
+      return range.zone
+    }
+  }
+
+  none
+}
+
+// Returns sorted ranges that each have their own zone. Some touch, and some hold a single address.
+fn made_up_ranges(count: Int, edit rng: random.Rng) -> List<AddressRange> {
+  var ranges = List<AddressRange>(), first = rng.between(-5000, 5000)
+  for zone in 0..count {
+    last = first + rng.below(1 << rng.below(36))
+    ranges.push(span(first, last, Zone(zone)))
+    first = last + 1 + rng.below(3)
+  }
+
+  ranges
+}
+
+// Returns the addresses at, beside and halfway between each range's ends, and the two extremes.
+fn telling_addresses(ranges: [AddressRange]) -> List<Int> {
+  var addresses: List<Int> = [lowest, highest]
+  for range in ranges {
+    addresses.extend([range.first, range.first / 2 + range.last / 2, range.last])
+    if range.first > lowest { addresses.push(range.first - 1) }
+    if range.last < highest { addresses.push(range.last + 1) }
+  }
+
+  addresses
+}
+
+fn expect_same_as_binary_search(sorted: [AddressRange], edit rng: random.Rng) {
+  var shuffled = copy sorted
+  rng.shuffle(edit shuffled)
+  map = ZoneMap.new(shuffled)
+  for address in telling_addresses(sorted) {
+    expect map.find(address) == binary_search(sorted, address)
+  }
+}
+
+test "a range covers its first and last address, and nothing beside them" {
+  map = ZoneMap.new([span(300, 300, 0), span(100, 199, 7), span(200, 249, 2)])
+  expect [99, 100, 199, 200, 249, 250, 299, 300, 301].map(address => map.find(address))
+    == [none, 7, 7, 2, 2, none, none, 0, none]
+}
+
+test "a map of no ranges has no zones" {
+  expect ZoneMap.new([]).find(each(lowest, -1, 0, highest)) is none
+}
+
+test "the extreme addresses and zones are like any others" {
+  map = ZoneMap.new([span(lowest, lowest, u32.max_value()), span(highest, highest, 0)])
+  expect map.find(lowest) == u32.max_value() and map.find(highest) == 0
+  expect map.find(lowest + 1) is none and map.find(highest - 1) is none
+}
+
+test "a map isn't built from ranges that clash" {
+  expect ZoneMap.new([span(5, 9, 1), span(20, 29, 2), span(0, 5, 1)]) fails :overlap(
+    ListedRange { index: 2, .. },
+    ListedRange { index: 0, .. },
+  )
+}
+
+test "it agrees with a binary search, however full the last node is" {
+  var rng = random.new(1)
+  for count in 0..=150 {
+    expect_same_as_binary_search(made_up_ranges(count, edit rng), edit rng)
+  }
+}
+
+test "it agrees with a binary search on a hundred thousand ranges" {
+  set_time_limit(120s)
+  var rng = random.new(2)
+  expect_same_as_binary_search(made_up_ranges(100_000, edit rng), edit rng)
+}
+
+test "it agrees with a binary search wherever the ranges end" (ends: List<Int>, seed: u32) {
+  var rng = random.new(seed), ranges = List<AddressRange>()
+  points = Set.of(ends).keys().sorted()
+  var at = 0
+  while at < points.size {
+    last_at = min(at + rng.below(2), points.size - 1)
+    ranges.push(span(points[at], points[last_at], Zone(at)))
+    at = last_at + 1
+  }
+
+  expect_same_as_binary_search(ranges, edit rng)
+}
