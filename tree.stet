@@ -14,10 +14,14 @@ const fanout = node_width + 1
 // never descends past the last real key. A real key may have this value too.
 const padding = Int.max_value()
 
+// The number of searches that `ranks` runs together. Timing showed 16 to be slower, and 128 no
+// faster.
+pub const group_size = 32
+
 type Node = [Int; node_width]
 
 // The inner levels are complete, so that the arithmetic holds. The leaves stop after the last key.
-pub type SearchTree { nodes: List<Node>, first_leaf: Size }
+pub type SearchTree { nodes: List<Node>, inner_levels: Size, first_leaf: Size }
 
 // The keys have to be in ascending order.
 pub fn SearchTree.new(keys: [Int]) -> SearchTree {
@@ -42,7 +46,7 @@ pub fn SearchTree.new(keys: [Int]) -> SearchTree {
 
   first_leaf = nodes.size
   for at in 0..leaf_count { nodes.push(node_of(keys, at * node_width, 1)) }
-  SearchTree { nodes, first_leaf }
+  SearchTree { nodes, inner_levels, first_leaf }
 }
 
 // Returns a node with the last key of each run of `run_size` keys, from `start` on.
@@ -60,6 +64,20 @@ pub inline fn SearchTree.rank(self, key: Int) -> Int {
   var at = 0
   while at < @first_leaf { at = @child_toward(at, key) }
   @rank_from_leaf(at, key)
+}
+
+// Returns each key's rank. The searches descend together, a level at a time, so that their waits
+// for memory overlap. Call it from a `simd fn`.
+pub inline fn SearchTree.ranks(self, keys: [Int]) -> [Int; group_size] {
+  require keys.size == group_size
+
+  var at = [0; group_size]
+  for _ in 0..@inner_levels {
+    for i in 0..group_size { at[i] = @child_toward(at[i], keys[i]) }
+  }
+
+  for i in 0..group_size { at[i] = @rank_from_leaf(at[i], keys[i]) }
+  at
 }
 
 inline fn SearchTree.child_toward(self, at: Int, key: Int) -> Int {

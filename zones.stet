@@ -7,7 +7,7 @@ pub module
 
 import ./ranges as address_ranges { is_backward, is_clash, is_sound }
 import ./stretches { Stretches }
-import ./tree { SearchTree }
+import ./tree { SearchTree, group_size }
 
 pub type Zone = address_ranges.Zone
 pub type AddressRange = address_ranges.AddressRange
@@ -44,4 +44,17 @@ pub simd fn ZoneMap.find(self, address: Int) -> Zone? {
   claim never allocates
 
   @zones[@tree.rank(address)]
+}
+
+// Returns what `find` would for each address, in the same order. On a long list it's faster.
+pub simd fn ZoneMap.find_all(self, addresses: [Int]) -> List<Zone?> {
+  var found = List<Zone?>.filled(addresses.size, none)
+  grouped = addresses.size - addresses.size % group_size
+  for start in 0..grouped by group_size {
+    ranks = @tree.ranks(addresses[start..start + group_size])
+    for i in 0..group_size { found[start + i] = @zones[ranks[i]] }
+  }
+
+  for i in grouped..addresses.size { found[i] = @find(addresses[i]) }
+  found
 }

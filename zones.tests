@@ -51,9 +51,11 @@ fn expect_same_as_binary_search(sorted: [AddressRange], edit rng: random.Rng) {
   var shuffled = copy sorted
   rng.shuffle(edit shuffled)
   map = ZoneMap.new(shuffled)
-  for address in telling_addresses(sorted) {
-    expect map.find(address) == binary_search(sorted, address)
-  }
+  var addresses = telling_addresses(sorted)
+  rng.shuffle(edit addresses)
+  expected = addresses.map(address => binary_search(sorted, address))
+  expect addresses.map(address => map.find(address)) == expected
+  expect map.find_all(addresses) == expected
 }
 
 test "a range covers its first and last address, and nothing beside them" {
@@ -87,6 +89,7 @@ test "it agrees with a binary search, however full the last node is" {
 }
 
 test "it agrees with a binary search on a hundred thousand ranges" {
+  set_max_claim_steps(100_000_000)
   set_time_limit(120s)
   var rng = random.new(2)
   expect_same_as_binary_search(made_up_ranges(100_000, edit rng), edit rng)
@@ -103,4 +106,11 @@ test "it agrees with a binary search wherever the ranges end" (ends: List<Int>, 
   }
 
   expect_same_as_binary_search(ranges, edit rng)
+}
+
+test "find_all answers every address, however many are left over from its groups" {
+  map = ZoneMap.new(List.filled_by(100, i => span(i, i, Zone(i))))
+  for count in 0..=100 {
+    expect map.find_all(List.filled_by(count, i => i)) == List.filled_by(count, i => some(Zone(i)))
+  }
 }
