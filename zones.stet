@@ -33,8 +33,13 @@ pub fn ZoneMap.new(ranges: [AddressRange]) -> ZoneMap fails Refusal {
   ZoneMap { tree: SearchTree.new(ends), zones }
 }
 
+// A function of its own, so that its claims can speak of the ranges as the caller gave them.
 fn checked_stretches(ranges: [AddressRange]) -> Stretches fails Refusal {
-  claim if succeeds { result.describes(ranges) }
+  claim if succeeds {
+    result.describes(ranges) and result.ends.last() == Int.max_value()
+  }
+
+  claim never panics
 
   Stretches.of(address_ranges.in_address_order(ranges))
 }
