@@ -10,3 +10,9 @@
 3. Ranges that share an address are refused, and the refusal names two that really do.
 4. Sound ranges are never refused, whatever order they come in.
 5. Ten million lookups among a hundred thousand ranges finish in seconds.
+
+## Other rules
+- Ranges that overlap are refused even if they have the same zone, or are exact repeats. Ranges that only touch are accepted.
+- A refusal reports one mistake: the first backward range in the list, or else the clash at the lowest address.
+- An empty list of ranges is accepted, and then no address has a zone.
+- Zone 0 is a zone like any other, and addresses may be negative.

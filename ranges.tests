@@ -29,6 +29,19 @@ test "a backward range is refused" {
   expect in_address_order([span(0, 9), span(11, 10)]) fails :backward(ListedRange { index: 1, .. })
 }
 
+test "of several mistakes, a backward range is reported first, and then the lowest clash" {
+  clashing = [span(50, 59), span(55, 56), span(0, 9), span(9, 12)]
+  expect in_address_order(clashing) fails :overlap(
+    ListedRange { index: 2, .. },
+    ListedRange { index: 3, .. },
+  )
+
+  expect in_address_order(clashing + [span(90, 80), span(70, 60)]) fails :backward(ListedRange {
+    index: 4,
+    ..,
+  })
+}
+
 fn refusal_text(ranges: [AddressRange]) -> Text {
   _ = in_address_order(ranges) catch refusal { return "{refusal}" }
   "accepted"
