@@ -7,12 +7,16 @@ pub module
 
 import ./ranges as address_ranges { is_backward, is_clash, is_sound }
 import ./stretches { Stretches }
-import ./tree { SearchTree, group_size }
+import ./tree { SearchTree }
 
 pub type Zone = address_ranges.Zone
 pub type AddressRange = address_ranges.AddressRange
 pub type ListedRange = address_ranges.ListedRange
 pub type Refusal = address_ranges.Refusal
+
+// The number of searches that `find_all` runs together. Timing showed 64 to be slower, and 512 no
+// faster.
+const group_size = 256
 
 // The tree's keys are the ends of the stretches, so an address's rank is its index in `zones`.
 pub type ZoneMap { tree: SearchTree, zones: List<Zone?> }
@@ -53,13 +57,17 @@ pub simd fn ZoneMap.find(self, address: Int) -> Zone? {
 
 // Returns what `find` would for each address, in the same order. On a long list it's faster.
 pub simd fn ZoneMap.find_all(self, addresses: [Int]) -> List<Zone?> {
-  var found = List<Zone?>.filled(addresses.size, none)
-  grouped = addresses.size - addresses.size % group_size
-  for start in 0..grouped by group_size {
-    ranks = @tree.ranks(addresses[start..start + group_size])
-    for i in 0..group_size { found[start + i] = @zones[ranks[i]] }
+  var found = List<Zone?>.filled(addresses.size, none), scratch = [0; group_size]
+  for start in 0..addresses.size by group_size {
+    group = addresses[start..].first_items(group_size)
+    edit answers = found[start..start + group.size]
+    edit ranks = scratch[..group.size]
+    @tree.rank_each(group, edit ranks)
+    for i, rank in ranks {
+      addresses.prefetch(start + group_size + i)
+      answers[i] = @zones[rank]
+    }
   }
 
-  for i in grouped..addresses.size { found[i] = @find(addresses[i]) }
   found
 }

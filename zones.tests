@@ -109,8 +109,8 @@ test "it agrees with a binary search wherever the ranges end" (ends: List<Int>, 
 }
 
 test "find_all answers every address, however many are left over from its groups" {
-  map = ZoneMap.new(List.filled_by(100, i => span(i, i, Zone(i))))
-  for count in 0..=100 {
+  map = ZoneMap.new(List.filled_by(600, i => span(i, i, Zone(i))))
+  for count in 0..=2 * group_size + 1 {
     expect map.find_all(List.filled_by(count, i => i)) == List.filled_by(count, i => some(Zone(i)))
   }
 }
