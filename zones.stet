@@ -6,6 +6,7 @@
 pub module
 
 import ./ranges as address_ranges { is_backward, is_clash, is_sound }
+import ./pages { Label, PageWriter, Pages, TooManyPages }
 import ./stretches { Stretches }
 import ./tree { SearchTree }
 
@@ -18,8 +19,18 @@ pub type Refusal = address_ranges.Refusal
 // faster.
 const group_size = 256
 
-// The tree's keys are the ends of the stretches, so an address's rank is its index in `zones`.
-pub type ZoneMap { tree: SearchTree, zones: List<Zone?> }
+// A map may have a page for this many ranges. That's about the memory that it would take without
+// pages, so a map that's small or thinly spread does without them.
+const ranges_per_page = 1000
+
+const no_zone = Label.max_value()
+
+pub type ZoneMap { tree: SearchTree, below: Below }
+
+// What the tree's ranks stand for.
+type Below =
+  | pages(Pages)            // A rank is a page, and a label is a zone or `no_zone`.
+  | stretches(List<Zone?>)  // A rank is a stretch.
 
 // Builds a read-only map from ranges in any order. It refuses them if one ends before it starts, or
 // if two share an address, even if they have the same zone.
@@ -33,8 +44,27 @@ pub fn ZoneMap.new(ranges: [AddressRange]) -> ZoneMap fails Refusal {
     }
   }
 
-  Stretches { ends, zones } = checked_stretches(ranges)
-  ZoneMap { tree: SearchTree.new(ends), zones }
+  stretches = checked_stretches(ranges)
+  with_pages(stretches, ranges.size / ranges_per_page) else without_pages(stretches)
+}
+
+// Returns none if the stretches don't fit in that many pages, or a zone doesn't fit in a label.
+fn with_pages(stretches: Stretches, max_pages: Size) -> ZoneMap? {
+  if stretches.zones.any(zone => (zone else 0) >= no_zone) { return none }
+
+  var writer = PageWriter.new(max_pages)
+  for i, end in stretches.ends {
+    label = if stretches.zones[i] is some(zone) { Label(zone) } else { no_zone }
+    writer.add(end, label) catch TooManyPages(_) { return none }
+  }
+
+  (pages, page_ends) = writer.finish()
+  ZoneMap { tree: SearchTree.new(page_ends), below: :pages(pages) }
+}
+
+fn without_pages(take stretches: Stretches) -> ZoneMap {
+  Stretches { ends, zones } = take stretches
+  ZoneMap { tree: SearchTree.new(ends), below: :stretches(zones) }
 }
 
 // A function of its own, so that its claims can speak of the ranges as the caller gave them.
@@ -52,7 +82,11 @@ fn checked_stretches(ranges: [AddressRange]) -> Stretches fails Refusal {
 pub simd fn ZoneMap.find(self, address: Int) -> Zone? {
   claim never allocates
 
-  @zones[@tree.rank(address)]
+  rank = @tree.rank(address)
+  match @below {
+    :pages(pages) => zone_of(pages.label_in(pages.leaf_for(rank, address), address))
+    :stretches(zones) => zones[rank]
+  }
 }
 
 // Returns what `find` would for each address, in the same order. On a long list it's faster.
@@ -61,13 +95,31 @@ pub simd fn ZoneMap.find_all(self, addresses: [Int]) -> List<Zone?> {
   for start in 0..addresses.size by group_size {
     group = addresses[start..].first_items(group_size)
     edit answers = found[start..start + group.size]
-    edit ranks = scratch[..group.size]
-    @tree.rank_each(group, edit ranks)
-    for i, rank in ranks {
-      addresses.prefetch(start + group_size + i)
-      answers[i] = @zones[rank]
+    edit at = scratch[..group.size]
+    next_group = addresses[start + group.size..]
+    @tree.rank_each(group, edit at)
+    match @below {
+      :pages(pages) => {
+        for i, address in group {
+          next_group.prefetch(i)
+          at[i] = pages.leaf_for(at[i], address)
+        }
+
+        for i, address in group { answers[i] = zone_of(pages.label_in(at[i], address)) }
+      }
+      :stretches(zones) => {
+        for i, rank in at {
+          next_group.prefetch(i)
+          answers[i] = zones[rank]
+        }
+      }
     }
   }
 
   found
+}
+
+// Written this way, it has no branch, which the processor would mispredict at uncovered addresses.
+inline fn zone_of(label: Label) -> Zone? {
+  if label == no_zone { none } else { Zone(label) }
 }

@@ -24,10 +24,10 @@ fn binary_search(sorted: [AddressRange], address: Int) -> Zone? {
 }
 
 // Returns sorted ranges that each have their own zone. Some touch, and some hold a single address.
-fn made_up_ranges(count: Int, edit rng: random.Rng) -> List<AddressRange> {
+fn made_up_ranges(count: Int, edit rng: random.Rng, width_bits: Int = 36) -> List<AddressRange> {
   var ranges = List<AddressRange>(), first = rng.between(-5000, 5000)
   for zone in 0..count {
-    last = first + rng.below(1 << rng.below(36))
+    last = first + rng.below(1 << rng.below(width_bits))
     ranges.push(span(first, last, Zone(zone)))
     first = last + 1 + rng.below(3)
   }
@@ -47,15 +47,24 @@ fn telling_addresses(ranges: [AddressRange]) -> List<Int> {
   addresses
 }
 
+// Returns the map that a caller gets. A few ranges would never get pages, so they're given some
+// too.
+fn every_layout(ranges: [AddressRange]) -> List<ZoneMap> {
+  var maps: List<ZoneMap> = [ZoneMap.new(ranges)]
+  if with_pages(checked_stretches(ranges), 100) is some(map) { maps.push(map) }
+  maps
+}
+
 fn expect_same_as_binary_search(sorted: [AddressRange], edit rng: random.Rng) {
   var shuffled = copy sorted
   rng.shuffle(edit shuffled)
-  map = ZoneMap.new(shuffled)
   var addresses = telling_addresses(sorted)
   rng.shuffle(edit addresses)
   expected = addresses.map(address => binary_search(sorted, address))
-  expect addresses.map(address => map.find(address)) == expected
-  expect map.find_all(addresses) == expected
+  for map in every_layout(shuffled) {
+    expect addresses.map(address => map.find(address)) == expected
+    expect map.find_all(addresses) == expected
+  }
 }
 
 test "a range covers its first and last address, and nothing beside them" {
@@ -109,8 +118,32 @@ test "it agrees with a binary search wherever the ranges end" (ends: List<Int>, 
 }
 
 test "find_all answers every address, however many are left over from its groups" {
-  map = ZoneMap.new(List.filled_by(600, i => span(i, i, Zone(i))))
+  map = every_layout(List.filled_by(600, i => span(i, i, Zone(i))))[each(0, 1)]
   for count in 0..=2 * group_size + 1 {
     expect map.find_all(List.filled_by(count, i => i)) == List.filled_by(count, i => some(Zone(i)))
   }
+}
+
+test "a depot's ranges get pages, and it agrees with a binary search on them" {
+  set_max_claim_steps(100_000_000)
+  set_time_limit(120s)
+  var rng = random.new(3)
+  ranges = made_up_ranges(100_000, edit rng, width_bits: 25).map(
+    range => span(range.first + 10_000_000_000, range.last + 10_000_000_000, range.zone % 5000)
+  )
+
+  expect ZoneMap.new(ranges).below is :pages(_)
+  expect_same_as_binary_search(ranges, edit rng)
+}
+
+test "thinly spread ranges get no pages, which would be nearly empty" {
+  set_max_claim_steps(20_000_000)
+  ranges = List.filled_by(5000, i => span(i * (1 << 32), i * (1 << 32) + 9, 1))
+  expect ZoneMap.new(ranges).below is :stretches(_)
+}
+
+test "a zone near the largest label isn't taken for another, or for none" {
+  zone: Zone = each(65_534, 65_535, 65_536, u32.max_value())
+  var rng = random.new(4)
+  expect_same_as_binary_search([span(0, 9, zone), span(10, 19, 0), span(30, 39, zone)], edit rng)
 }
