@@ -41,6 +41,11 @@ fn last_in_block(block: Int) -> Int { block * (1 << 32) + Int(padding) }
 pub type Pages { roots: List<Node>, branches: List<Node>, leaves: List<Leaf> }
   where branches.size == roots.size * fanout and leaves.size == branches.size * fanout
 
+// Returns the label of an address that's in this page. Call it from a `simd fn`.
+pub inline fn Pages.label_for(self, page: Int, address: Int) -> Label {
+  @label_in(@leaf_for(page, address), address)
+}
+
 // Returns the index of the leaf for an address that's in this page. Call it from a `simd fn`.
 pub inline fn Pages.leaf_for(self, page: Int, address: Int) -> Int {
   key = i32.wrap(address)

@@ -14,7 +14,7 @@ fn expect_every_label(ends: [Int]) -> Int {
     start = if i == 0 { lowest } else { all_ends[i - 1] + 1 }
     for address in [start, (start / 2 + end / 2).clamp(start, end), end] {
       page = page_ends.partition_point(page_end => page_end < address)
-      expect pages.label_in(pages.leaf_for(page, address), address) == i
+      expect pages.label_for(page, address) == i
     }
   }
 

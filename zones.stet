@@ -29,8 +29,11 @@ pub type ZoneMap { tree: SearchTree, below: Below }
 
 // What the tree's ranks stand for.
 type Below =
-  | pages(Pages)            // A rank is a page, and a label is a zone or `no_zone`.
-  | stretches(List<Zone?>)  // A rank is a stretch.
+  // A rank is a page. A label is a zone or `no_zone`, and the list is empty, unless some zone is
+  // too large for that. Then a label is an index in the list.
+  | pages(Pages, List<Zone?>)
+  // A rank is a stretch, and an index in the list.
+  | stretches(List<Zone?>)
 
 // Builds a read-only map from ranges in any order. It refuses them if one ends before it starts, or
 // if two share an address, even if they have the same zone.
@@ -48,18 +51,31 @@ pub fn ZoneMap.new(ranges: [AddressRange]) -> ZoneMap fails Refusal {
   with_pages(stretches, ranges.size / ranges_per_page) else without_pages(stretches)
 }
 
-// Returns none if the stretches don't fit in that many pages, or a zone doesn't fit in a label.
+// Returns none if the stretches don't fit in that many pages, or there are more zones than labels.
 fn with_pages(stretches: Stretches, max_pages: Size) -> ZoneMap? {
-  if stretches.zones.any(zone => (zone else 0) >= no_zone) { return none }
+  if stretches.zones.all(zone => (zone else 0) < no_zone) {
+    (tree, pages) = try paged(stretches, max_pages, zone => Label(zone else no_zone))
+    return ZoneMap { tree, below: :pages(pages, []) }
+  }
 
+  var labels = Map<Zone?, Int>()
+  (tree, pages) =
+    try paged(stretches, max_pages, zone => Label.of(labels.get_or_insert(zone, labels.size)))
+  ZoneMap { tree, below: :pages(pages, labels.keys()) }
+}
+
+fn paged(
+  stretches: Stretches,
+  max_pages: Size,
+  label_of: fn(Zone?) -> Label?,
+) -> (SearchTree, Pages)? {
   var writer = PageWriter.new(max_pages)
   for i, end in stretches.ends {
-    label = if stretches.zones[i] is some(zone) { Label(zone) } else { no_zone }
-    writer.add(end, label) catch TooManyPages(_) { return none }
+    writer.add(end, try label_of(stretches.zones[i])) catch TooManyPages(_) { return none }
   }
 
   (pages, page_ends) = writer.finish()
-  ZoneMap { tree: SearchTree.new(page_ends), below: :pages(pages) }
+  (SearchTree.new(page_ends), pages)
 }
 
 fn without_pages(take stretches: Stretches) -> ZoneMap {
@@ -84,7 +100,7 @@ pub simd fn ZoneMap.find(self, address: Int) -> Zone? {
 
   rank = @tree.rank(address)
   match @below {
-    :pages(pages) => zone_of(pages.label_in(pages.leaf_for(rank, address), address))
+    :pages(pages, zones) => zone_of(pages.label_for(rank, address), zones)
     :stretches(zones) => zones[rank]
   }
 }
@@ -99,13 +115,13 @@ pub simd fn ZoneMap.find_all(self, addresses: [Int]) -> List<Zone?> {
     next_group = addresses[start + group.size..]
     @tree.rank_each(group, edit at)
     match @below {
-      :pages(pages) => {
+      :pages(pages, zones) => {
         for i, address in group {
           next_group.prefetch(i)
           at[i] = pages.leaf_for(at[i], address)
         }
 
-        for i, address in group { answers[i] = zone_of(pages.label_in(at[i], address)) }
+        for i, address in group { answers[i] = zone_of(pages.label_in(at[i], address), zones) }
       }
       :stretches(zones) => {
         for i, rank in at {
@@ -119,7 +135,11 @@ pub simd fn ZoneMap.find_all(self, addresses: [Int]) -> List<Zone?> {
   found
 }
 
-// Written this way, it has no branch, which the processor would mispredict at uncovered addresses.
-inline fn zone_of(label: Label) -> Zone? {
-  if label == no_zone { none } else { Zone(label) }
+inline fn zone_of(label: Label, zones: [Zone?]) -> Zone? {
+  if zones.is_empty() {
+    // Written this way, it has no branch for the processor to mispredict at uncovered addresses.
+    if label == no_zone { none } else { Zone(label) }
+  } else {
+    zones[label]
+  }
 }

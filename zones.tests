@@ -132,7 +132,7 @@ test "a depot's ranges get pages, and it agrees with a binary search on them" {
     range => span(range.first + 10_000_000_000, range.last + 10_000_000_000, range.zone % 5000)
   )
 
-  expect ZoneMap.new(ranges).below is :pages(_)
+  expect ZoneMap.new(ranges).below is :pages(_, _)
   expect_same_as_binary_search(ranges, edit rng)
 }
 
@@ -146,4 +146,17 @@ test "a zone near the largest label isn't taken for another, or for none" {
   zone: Zone = each(65_534, 65_535, 65_536, u32.max_value())
   var rng = random.new(4)
   expect_same_as_binary_search([span(0, 9, zone), span(10, 19, 0), span(30, 39, zone)], edit rng)
+}
+
+test "large zones get pages too, until there are more zones than labels" {
+  set_max_claim_steps(100_000_000)
+  set_time_limit(120s)
+
+  // Having no zone takes a label too.
+  count = each(65_535, 65_536)
+  ranges = List.filled_by(count, i => span(i, i, Zone(1_000_000 + 7 * i)))
+  map = ZoneMap.new(ranges)
+  expect (map.below is :pages(_, _)) == (count == 65_535)
+  expect map.find_all(List.filled_by(count + 2, i => i - 1))
+    == List.filled_by(count + 2, i => binary_search(ranges, i - 1))
 }
