@@ -1,4 +1,5 @@
 // A courier's address ranges, and the check that no address is in two of them.
+import sorted/numbers
 
 pub type Zone = u32
 
@@ -27,33 +28,46 @@ Refusal is Shown {
   }
 }
 
-// Returns the ranges from the lowest to the highest, or refuses them.
-pub fn in_address_order(ranges: [AddressRange]) -> List<AddressRange> fails Refusal {
-  claim succeeds == is_sound(ranges)
-  claim if fails Refusal.backward(listed) { is_backward(listed, ranges) }
-  claim if fails Refusal.overlap(lower, upper) { is_clash(lower, upper, ranges) }
-  claim if succeeds { is_ascending(result) }
-  claim if succeeds {
-    every range in ranges { result.has(range) }
-  }
-
-  claim if succeeds {
-    every range in result { ranges.has(range) }
-  }
+// Returns the ranges' indexes, from the lowest range to the highest, or refuses the ranges.
+pub fn address_order(ranges: [AddressRange]) -> List<Int> fails Refusal {
+  tested claim succeeds == is_sound(ranges)
+  tested claim if fails Refusal.backward(listed) { is_backward(listed, ranges) }
+  tested claim if fails Refusal.overlap(lower, upper) { is_clash(lower, upper, ranges) }
+  tested claim if succeeds { is_address_order(result, ranges) }
 
   for index, range in ranges {
     if range.last < range.first { fail :backward(ListedRange { index, range }) }
   }
 
-  var listed = List.filled_by(ranges.size, index => ListedRange { index, range: ranges[index] })
-  listed.sort_by_int(each => each.range.first)
+  order = indexes_by_first(ranges)
 
   // In this order, if any two ranges overlap then two neighbors do.
-  for i in 1..listed.size {
-    if listed[i].range.first <= listed[i - 1].range.last { fail :overlap(listed[i - 1], listed[i]) }
+  for i in 1..order.size {
+    lower = ListedRange { index: order[i - 1], range: ranges[order[i - 1]] }
+    upper = ListedRange { index: order[i], range: ranges[order[i]] }
+    if upper.range.first <= lower.range.last { fail :overlap(lower, upper) }
   }
 
-  listed.map(each => each.range)
+  order
+}
+
+// An index and an address that are below these limits fit in one Int together.
+const index_limit = 1 << 22
+const address_limit = 1 << 41
+
+// Returns the indexes in order of their ranges' first addresses. Ties keep the list's order.
+fn indexes_by_first(ranges: [AddressRange]) -> List<Int> {
+  if ranges.size > index_limit or ranges.any(range => not (0 <= range.first < address_limit)) {
+    var order = List.filled_by(ranges.size, index => index)
+    order.sort_by_int(index => ranges[index].first)
+    return order
+  }
+
+  // Plain numbers sort several times as fast, and need no more memory.
+  var keys = List.filled_by(ranges.size, index => ranges[index].first * index_limit + index)
+  numbers.sort_ints(edit keys)
+  for edit key in keys { key %= index_limit }
+  keys
 }
 
 pub spec fn covers(range: AddressRange, address: Int) -> Bool {
@@ -69,11 +83,15 @@ pub spec fn is_sound(ranges: [AddressRange]) -> Bool {
   }
 }
 
-// No range is backward, and each lies wholly above those before it.
-pub spec fn is_ascending(ranges: [AddressRange]) -> Bool {
-  (every range in ranges { range.first <= range.last }) and every i in 0..ranges.size {
-    every j in 0..i { ranges[j].last < ranges[i].first }
-  }
+// It has every range's index and nothing else. No range is backward, and each lies wholly above
+// those before it.
+pub spec fn is_address_order(order: [Int], ranges: [AddressRange]) -> Bool {
+  (every index in order { 0 <= index < ranges.size })
+    and (every index in 0..ranges.size { order.has(index) })
+    and (every range in ranges { range.first <= range.last })
+    and every i in 0..order.size {
+      every j in 0..i { ranges[order[j]].last < ranges[order[i]].first }
+    }
 }
 
 pub spec fn is_backward(listed: ListedRange, ranges: [AddressRange]) -> Bool {

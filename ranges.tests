@@ -2,16 +2,15 @@ fn span(first: Int, last: Int, zone: Zone = 1) -> AddressRange {
   AddressRange { first, last, zone }
 }
 
-test "ranges come back in address order, and may touch" {
-  expect in_address_order([span(20, 29), span(-5, 9), span(10, 10)])
-    == [span(-5, 9), span(10, 10), span(20, 29)]
-  expect in_address_order([]).is_empty()
+test "ranges are put in address order, and may touch" {
+  expect address_order([span(20, 29), span(-5, 9), span(10, 10)]) == [1, 2, 0]
+  expect address_order([]).is_empty()
 }
 
 test "an overlap is refused, with each range's index in the caller's list" {
   // One shared address, one range inside another, the same start, and an exact repeat.
   clash = each(span(19, 25), span(12, 13), span(10, 10), span(10, 19))
-  expect in_address_order([span(50, 59), span(10, 19), span(0, 9), clash]) fails :overlap(
+  expect address_order([span(50, 59), span(10, 19), span(0, 9), clash]) fails :overlap(
     ListedRange { index: 1, .. },
     ListedRange { index: 3, .. },
   )
@@ -19,31 +18,31 @@ test "an overlap is refused, with each range's index in the caller's list" {
 
 test "a range that holds several others is refused" {
   everything = span(Int.min_value(), Int.max_value())
-  expect in_address_order([span(5, 6), span(1, 2), everything]) fails :overlap(
+  expect address_order([span(5, 6), span(1, 2), everything]) fails :overlap(
     ListedRange { index: 2, .. },
     ListedRange { index: 1, .. },
   )
 }
 
 test "a backward range is refused" {
-  expect in_address_order([span(0, 9), span(11, 10)]) fails :backward(ListedRange { index: 1, .. })
+  expect address_order([span(0, 9), span(11, 10)]) fails :backward(ListedRange { index: 1, .. })
 }
 
 test "of several mistakes, a backward range is reported first, and then the lowest clash" {
   clashing = [span(50, 59), span(55, 56), span(0, 9), span(9, 12)]
-  expect in_address_order(clashing) fails :overlap(
+  expect address_order(clashing) fails :overlap(
     ListedRange { index: 2, .. },
     ListedRange { index: 3, .. },
   )
 
-  expect in_address_order(clashing + [span(90, 80), span(70, 60)]) fails :backward(ListedRange {
+  expect address_order(clashing + [span(90, 80), span(70, 60)]) fails :backward(ListedRange {
     index: 4,
     ..,
   })
 }
 
 fn refusal_text(ranges: [AddressRange]) -> Text {
-  _ = in_address_order(ranges) catch refusal { return "{refusal}" }
+  _ = address_order(ranges) catch refusal { return "{refusal}" }
   "accepted"
 }
 
@@ -67,4 +66,21 @@ test "three small ranges are refused just when an address is in two of them" {
       }
     }
   }
+}
+
+// The plain version of `indexes_by_first`.
+fn plainly_sorted(ranges: [AddressRange]) -> List<Int> {
+  ranges.sorted_indexes((a, b) => a.first < b.first)
+}
+
+test "packed keys sort as the plain version does, ties included" (firsts: List<u8>, is_high: Bool) {
+  base = if is_high { address_limit - 256 } else { 0 }
+  ranges = firsts.map(first => span(base + first, base + first))
+  expect indexes_by_first(ranges) == plainly_sorted(ranges)
+}
+
+test "addresses that don't fit beside an index are sorted too" {
+  first = each(Int.min_value(), -1, 0, address_limit - 1, address_limit, Int.max_value())
+  ranges = [span(7, 7), span(first, first), span(3, 3), span(first, first), span(7, 7)]
+  expect indexes_by_first(ranges) == plainly_sorted(ranges)
 }

@@ -1,18 +1,19 @@
 // Cuts the whole line of addresses into stretches, each of which is a range or a gap. A lookup then
 // only has to find its stretch, with no test of whether the address is covered, which the processor
 // would often mispredict.
-import ./ranges { AddressRange, Zone, covers, is_ascending }
+import ./ranges { AddressRange, Zone, covers, is_address_order }
 
 // Stretch i runs from just after `ends[i - 1]` up to and including `ends[i]`. A gap has no zone.
 pub data Stretches { ends: List<Int>, zones: List<Zone?> }
 
-pub fn Stretches.of(ranges: [AddressRange]) -> Stretches {
-  proved require is_ascending(ranges)
+pub fn Stretches.of(ranges: [AddressRange], order: [Int]) -> Stretches {
+  proved require is_address_order(order, ranges)
   claim result.describes(ranges)
   claim result.ends.last() == Int.max_value()
 
   var ends = List<Int>(), zones = List<Zone?>()
-  for range in ranges {
+  for index in order {
+    range = ranges[index]
     next_address = if ends.last() is some(end) { end + 1 } else { Int.min_value() }
     if next_address < range.first {
       ends.push(range.first - 1)

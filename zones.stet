@@ -91,7 +91,7 @@ fn checked_stretches(ranges: [AddressRange]) -> Stretches fails Refusal {
 
   claim never panics
 
-  Stretches.of(address_ranges.in_address_order(ranges))
+  Stretches.of(ranges, address_ranges.address_order(ranges))
 }
 
 // Returns the zone of the range that covers the address, or none if no range does.
