@@ -77,7 +77,8 @@ inline fn mask_smaller(key_at: fn(Int) -> i32, key: i32) -> u32 {
   smaller
 }
 
-pub data TooManyPages {}
+// The stretches need more pages or labels than there are.
+pub data NoRoom {}
 
 // Fills pages with stretches, from the lowest address up to the highest.
 pub type PageWriter {
@@ -103,7 +104,7 @@ pub fn PageWriter.new(max_pages: Size) -> PageWriter {
 }
 
 // Labels the addresses after the last stretch, up to and including `end`.
-pub inline fn PageWriter.add(edit self, end: Int, label: Label) fails TooManyPages {
+pub inline fn PageWriter.add(edit self, end: Int, label: Label) fails NoRoom {
   // A stretch that leaves its block is cut there. Alone in a page, it needs no key, so one such
   // page takes in any number of blocks.
   while @block < block_of(end) {
@@ -118,17 +119,15 @@ pub inline fn PageWriter.add(edit self, end: Int, label: Label) fails TooManyPag
 pub fn PageWriter.finish(take self) -> (Pages, List<Int>) {
   require @page_ends.last() == Int.max_value()
 
-  var roots = take @roots, branches = take @branches, leaves = take @leaves
-  roots.shrink_to_fit()
-  branches.shrink_to_fit()
-  leaves.shrink_to_fit()
-  (Pages { roots, branches, leaves }, take @page_ends)
+  // The spare room stays. It's never touched, and giving it back would copy the leaves.
+  PageWriter { roots, branches, leaves, page_ends, .. } = take self
+  (Pages { roots, branches, leaves }, page_ends)
 }
 
 fn PageWriter.has_open_page(self) -> Bool { @page_ends.size < @roots.size }
 
 // A stretch's end becomes a key in the lowest node in which it isn't the last child.
-inline fn PageWriter.put(edit self, end: Int, label: Label) fails TooManyPages {
+inline fn PageWriter.put(edit self, end: Int, label: Label) fails NoRoom {
   if not @has_open_page() { @open_page() }
 
   key = i32.wrap(end)
@@ -156,8 +155,8 @@ inline fn PageWriter.put(edit self, end: Int, label: Label) fails TooManyPages {
   if is_full or ends_block or end == Int.max_value() { @page_ends.push(end) }
 }
 
-fn PageWriter.open_page(edit self) fails TooManyPages {
-  if @roots.size == @max_pages { fail TooManyPages {} }
+fn PageWriter.open_page(edit self) fails NoRoom {
+  if @roots.size == @max_pages { fail NoRoom {} }
 
   @leaf = @leaves.size
   @slot = 0

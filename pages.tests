@@ -58,5 +58,5 @@ test "every label is right wherever the stretches end" (ends: List<Int>, shift: 
 test "a writer fails once its pages have run out" {
   var writer = PageWriter.new(2)
   writer.add(0, 1)
-  expect writer.add(1 << 40, 2) fails TooManyPages {}
+  expect writer.add(1 << 40, 2) fails NoRoom {}
 }

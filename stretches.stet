@@ -3,6 +3,9 @@
 // would often mispredict.
 import ./ranges { AddressRange, Zone, covers, is_address_order }
 
+// The ranges are read out of order, so each is fetched this many turns early.
+const look_ahead = 16
+
 // Stretch i runs from just after `ends[i - 1]` up to and including `ends[i]`. A gap has no zone.
 pub data Stretches { ends: List<Int>, zones: List<Zone?> }
 
@@ -12,24 +15,28 @@ pub fn Stretches.of(ranges: [AddressRange], order: [Int]) -> Stretches {
   claim result.ends.last() == Int.max_value()
 
   var ends = List<Int>(), zones = List<Zone?>()
-  for index in order {
-    range = ranges[index]
-    next_address = if ends.last() is some(end) { end + 1 } else { Int.min_value() }
-    if next_address < range.first {
-      ends.push(range.first - 1)
-      zones.push(none)
-    }
-
-    ends.push(range.last)
-    zones.push(range.zone)
-  }
-
-  if ends.last() != Int.max_value() {
-    ends.push(Int.max_value())
-    zones.push(none)
-  }
+  each_stretch(ranges, order, (end, zone) => {
+    ends.push(end)
+    zones.push(zone)
+  })
 
   Stretches { ends, zones }
+}
+
+// Passes each stretch's last address and zone to `visit`, from the lowest stretch to the highest.
+pub inline fn each_stretch<E>(ranges: [AddressRange], order: [Int], visit: fn(Int, Zone?) fails E)
+    fails E {
+  var next_address = Int.min_value()
+  for i, index in order {
+    if order.get(i + look_ahead) is some(later) { ranges.prefetch(later) }
+    range = ranges[index]
+    if next_address < range.first { visit(range.first - 1, none) }
+    visit(range.last, range.zone)
+    if range.last == Int.max_value() { return }
+    next_address = range.last + 1
+  }
+
+  visit(Int.max_value(), none)
 }
 
 // The stretches are in order, and each has the right zone for every address in it.

@@ -5,9 +5,11 @@
 
 pub module
 
-import ./ranges as address_ranges { is_backward, is_clash, is_sound }
-import ./pages { Label, PageWriter, Pages, TooManyPages }
-import ./stretches { Stretches }
+import ./ranges as address_ranges {
+  address_order, is_address_order, is_backward, is_clash, is_sound,
+}
+import ./pages { Label, NoRoom, PageWriter, Pages }
+import ./stretches { Stretches, each_stretch }
 import ./tree { SearchTree }
 
 pub type Zone = address_ranges.Zone
@@ -47,51 +49,35 @@ pub fn ZoneMap.new(ranges: [AddressRange]) -> ZoneMap fails Refusal {
     }
   }
 
-  stretches = checked_stretches(ranges)
-  with_pages(stretches, ranges.size / ranges_per_page) else without_pages(stretches)
+  order = address_order(ranges)
+  with_pages(ranges, order, ranges.size / ranges_per_page) else without_pages(ranges, order)
 }
 
-// Returns none if the stretches don't fit in that many pages, or there are more zones than labels.
-fn with_pages(stretches: Stretches, max_pages: Size) -> ZoneMap? {
-  if stretches.zones.all(zone => (zone else 0) < no_zone) {
-    (tree, pages) = try paged(stretches, max_pages, zone => Label(zone else no_zone))
-    return ZoneMap { tree, below: :pages(pages, []) }
-  }
+// Returns none if the ranges don't fit in that many pages, or there are more zones than labels.
+fn with_pages(ranges: [AddressRange], order: [Int], max_pages: Size) -> ZoneMap? {
+  var writer = PageWriter.new(max_pages), labels = Map<Zone?, Int>()
+  are_zones_labels = ranges.all(range => range.zone < no_zone)
+  each_stretch(ranges, order, (end, zone) => {
+    label = if are_zones_labels {
+      Int(zone else no_zone)
+    } else {
+      labels.get_or_insert(zone, labels.size)
+    }
 
-  var labels = Map<Zone?, Int>()
-  (tree, pages) =
-    try paged(stretches, max_pages, zone => Label.of(labels.get_or_insert(zone, labels.size)))
-  ZoneMap { tree, below: :pages(pages, labels.keys()) }
-}
-
-fn paged(
-  stretches: Stretches,
-  max_pages: Size,
-  label_of: fn(Zone?) -> Label?,
-) -> (SearchTree, Pages)? {
-  var writer = PageWriter.new(max_pages)
-  for i, end in stretches.ends {
-    writer.add(end, try label_of(stretches.zones[i])) catch TooManyPages(_) { return none }
+    writer.add(end, Label.of(label) else fail NoRoom {})
+  }) catch NoRoom(_) {
+    return none
   }
 
   (pages, page_ends) = writer.finish()
-  (SearchTree.new(page_ends), pages)
+  ZoneMap { tree: SearchTree.new(page_ends), below: :pages(pages, labels.keys()) }
 }
 
-fn without_pages(take stretches: Stretches) -> ZoneMap {
-  Stretches { ends, zones } = take stretches
+fn without_pages(ranges: [AddressRange], order: [Int]) -> ZoneMap {
+  proved require is_address_order(order, ranges)
+
+  Stretches { ends, zones } = Stretches.of(ranges, order)
   ZoneMap { tree: SearchTree.new(ends), below: :stretches(zones) }
-}
-
-// A function of its own, so that its claims can speak of the ranges as the caller gave them.
-fn checked_stretches(ranges: [AddressRange]) -> Stretches fails Refusal {
-  claim if succeeds {
-    result.describes(ranges) and result.ends.last() == Int.max_value()
-  }
-
-  claim never panics
-
-  Stretches.of(ranges, address_ranges.address_order(ranges))
 }
 
 // Returns the zone of the range that covers the address, or none if no range does.

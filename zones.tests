@@ -51,7 +51,7 @@ fn telling_addresses(ranges: [AddressRange]) -> List<Int> {
 // too.
 fn every_layout(ranges: [AddressRange]) -> List<ZoneMap> {
   var maps: List<ZoneMap> = [ZoneMap.new(ranges)]
-  if with_pages(checked_stretches(ranges), 100) is some(map) { maps.push(map) }
+  if with_pages(ranges, address_order(ranges), 100) is some(map) { maps.push(map) }
   maps
 }
 
