@@ -21,6 +21,9 @@ pub type Refusal = address_ranges.Refusal
 // faster.
 const group_size = 256
 
+// Fewer addresses than this are quicker to look up one at a time.
+const min_group_size = 8
+
 // A map may have a page for this many ranges. That's about the memory that it would take without
 // pages, so a map that's small or thinly spread does without them.
 const ranges_per_page = 1000
@@ -93,6 +96,8 @@ pub simd fn ZoneMap.find(self, address: Int) -> Zone? {
 
 // Returns what `find` would for each address, in the same order. On a long list it's faster.
 pub simd fn ZoneMap.find_all(self, addresses: [Int]) -> List<Zone?> {
+  if addresses.size < min_group_size { return addresses.map(address => @find(address)) }
+
   var found = List<Zone?>.filled(addresses.size, none), scratch = [0; group_size]
   for start in 0..addresses.size by group_size {
     group = addresses[start..].first_items(group_size)
