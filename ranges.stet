@@ -30,10 +30,11 @@ Refusal is Shown {
 
 // Returns the ranges' indexes, from the lowest range to the highest, or refuses the ranges.
 pub fn address_order(ranges: [AddressRange]) -> List<Int> fails Refusal {
-  tested claim succeeds == is_sound(ranges)
-  tested claim if fails Refusal.backward(listed) { is_backward(listed, ranges) }
-  tested claim if fails Refusal.overlap(lower, upper) { is_clash(lower, upper, ranges) }
-  tested claim if succeeds { is_address_order(result, ranges) }
+  claim succeeds == is_sound(ranges)
+  claim if fails Refusal.backward(listed) { is_backward(listed, ranges) }
+  claim if fails Refusal.overlap(lower, upper) { is_clash(lower, upper, ranges) }
+  claim if succeeds { is_address_order(result, ranges) }
+  claim never panics
 
   for index, range in ranges {
     if range.last < range.first { fail :backward(ListedRange { index, range }) }
@@ -57,17 +58,41 @@ const address_limit = 1 << 41
 
 // Returns the indexes in order of their ranges' first addresses. Ties keep the list's order.
 fn indexes_by_first(ranges: [AddressRange]) -> List<Int> {
-  if ranges.size > index_limit or ranges.any(range => not (0 <= range.first < address_limit)) {
-    var order = List.filled_by(ranges.size, index => index)
-    order.sort_by_int(index => ranges[index].first)
-    return order
+  claim has_each_index_once(result, ranges.size)
+  claim is_by_first(result, ranges)
+
+  if ranges.size <= index_limit and ranges.all(range => 0 <= range.first < address_limit) {
+    return indexes_by_packed_first(ranges)
   }
 
-  // Plain numbers sort several times as fast, and need no more memory.
+  var order = List.filled_by(ranges.size, index => index)
+  order.sort_by_int(index => ranges[index].first)
+  order
+}
+
+// Plain numbers sort several times as fast, and need no more memory.
+fn indexes_by_packed_first(ranges: [AddressRange]) -> List<Int> {
+  proved require ranges.size <= index_limit
+  proved require every range in ranges { 0 <= range.first < address_limit }
+  claim has_each_index_once(result, ranges.size)
+  claim is_by_first(result, ranges)
+
   var keys = List.filled_by(ranges.size, index => ranges[index].first * index_limit + index)
   numbers.sort_ints(edit keys)
   for edit key in keys { key %= index_limit }
   keys
+}
+
+spec fn has_each_index_once(order: [Int], count: Int) -> Bool {
+  (every index in order { 0 <= index < count })
+    and (every index in 0..count { order.has(index) })
+    and every i in 0..order.size {
+      every j in 0..i { order[j] != order[i] }
+    }
+}
+
+spec fn is_by_first(order: [Int], ranges: [AddressRange]) -> Bool {
+  every i in 1..order.size { ranges[order[i - 1]].first <= ranges[order[i]].first }
 }
 
 pub spec fn covers(range: AddressRange, address: Int) -> Bool {
@@ -86,8 +111,7 @@ pub spec fn is_sound(ranges: [AddressRange]) -> Bool {
 // It has every range's index and nothing else. No range is backward, and each lies wholly above
 // those before it.
 pub spec fn is_address_order(order: [Int], ranges: [AddressRange]) -> Bool {
-  (every index in order { 0 <= index < ranges.size })
-    and (every index in 0..ranges.size { order.has(index) })
+  has_each_index_once(order, ranges.size)
     and (every range in ranges { range.first <= range.last })
     and every i in 0..order.size {
       every j in 0..i { ranges[order[j]].last < ranges[order[i]].first }

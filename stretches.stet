@@ -13,6 +13,7 @@ pub fn Stretches.of(ranges: [AddressRange], order: [Int]) -> Stretches {
   proved require is_address_order(order, ranges)
   claim result.describes(ranges)
   claim result.ends.last() == Int.max_value()
+  claim never panics
 
   var ends = List<Int>(), zones = List<Zone?>()
   each_stretch(ranges, order, (end, zone) => {
