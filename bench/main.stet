@@ -1,5 +1,6 @@
 // Times ten million made-up lookups among a hundred thousand ranges, beside a plain binary search.
-// It fails if any answer differs, or if the lookups take too long.
+// It does so for each way that a map can be laid out, and fails if any answer differs, or if the
+// lookups take too long.
 import random
 import zones { AddressRange, Zone, ZoneMap }
 
@@ -9,13 +10,20 @@ const lookup_count = 10_000_000
 // SPEC.md asks for "seconds". A usual time is a small fraction of one.
 const time_limit = 5s
 
-// Returns sorted ranges of 11-digit addresses. About half have a gap before them.
-fn made_up_ranges(edit rng: random.Rng) -> List<AddressRange> {
+// Widths and gaps are multiplied by `scale`, and zones are counted from `first_zone`.
+table Shape   | title: Str            | scale: Int | first_zone: Int {
+  usual       | "11-digit addresses"  | 1          | 0
+  large_zones | "zones above 16 bits" | 1          | 1_000_000
+  thin        | "17-digit addresses"  | 1_000_000  | 0
+}
+
+// Returns sorted ranges. About half have a gap before them.
+fn made_up_ranges(shape: Shape, edit rng: random.Rng) -> List<AddressRange> {
   var ranges = List<AddressRange>(), next_address = 10_000_000_000
   for _ in 0..range_count {
-    first = next_address + rng.below(2) * rng.below(200_000)
-    last = first + rng.below(900_000)
-    ranges.push(AddressRange { first, last, zone: Zone(rng.below(5000)) })
+    first = next_address + rng.below(2) * rng.below(200_000 * shape.scale)
+    last = first + rng.below(900_000 * shape.scale)
+    ranges.push(AddressRange { first, last, zone: Zone(shape.first_zone + rng.below(5000)) })
     next_address = last + 1
   }
 
@@ -48,8 +56,12 @@ fn timed(name: Str, look_up: fn() -> List<Zone?>) -> Run {
 }
 
 fn main() -> u8 {
+  if Shape.all.all(shape => passes(shape)) { 0 } else { 1 }
+}
+
+fn passes(shape: Shape) -> Bool {
   var rng = random.new(1)
-  sorted = made_up_ranges(edit rng)
+  sorted = made_up_ranges(shape, edit rng)
   addresses = List.filled_by(lookup_count, _ => made_up_address(sorted, edit rng))
   var shuffled = copy sorted
   rng.shuffle(edit shuffled)
@@ -57,7 +69,7 @@ fn main() -> u8 {
   start = Clock.monotonic()
   map = ZoneMap.new(shuffled)
   Console.print(
-    "built from {range_count.with_commas()} ranges in {(Clock.monotonic() - start).ms()} ms"
+    "{shape.title}: built from {range_count.with_commas()} ranges in {(Clock.monotonic() - start).ms()} ms"
   )
 
   plain = timed("binary search", () => addresses.map(address => binary_search(sorted, address)))
@@ -66,17 +78,17 @@ fn main() -> u8 {
 
   if singly.answers != plain.answers or together.answers != plain.answers {
     Log.line("an answer differs from the binary search's")
-    return 1
+    return false
   }
 
   if max(singly.time, together.time) > time_limit {
     Log.line("the lookups took over {time_limit}")
-    return 1
+    return false
   }
 
   uncovered = plain.answers.count(zone => zone is none)
   Console.print(
     "all {lookup_count.with_commas()} answers agree, and {uncovered.with_commas()} have no zone"
   )
-  0
+  true
 }
