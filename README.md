@@ -38,25 +38,35 @@ demo/main.stet shows all three calls, and catches a refusal.
     stet build demo/main.stet -o tmp/demo && tmp/demo
 
 ## How it works
-ranges.stet sorts and checks the ranges. stretches.stet cuts the whole line of addresses into stretches, each a range or a gap, and tree.stet searches their last addresses. A node is eight Ints, which is one cache line, and node n's children are 9n + 1 to 9n + 9. Empty places hold the largest Int, which is never smaller than an address. On x86-64, a node takes one AVX-512 comparison or two of AVX2's, whichever the processor has.
+ranges.stet sorts and checks the ranges. stretches.stet cuts the whole line of addresses into stretches, each a range or a gap, and the tree searches their last addresses. Every node is one cache line, and on x86-64 takes one AVX-512 comparison or two of AVX2's, whichever the processor has. Empty places hold the largest key, which is never smaller than an address.
+
+- **The upper levels** (tree.stet) have eight Ints to a node, and node n's children are 9n + 1 to 9n + 9.
+- **The lowest three levels** (pages.stet) are pages, whose addresses are close enough together to compare by their low 32 bits. So a node has sixteen keys, and a leaf has ten keys and its eleven zones, of 16 bits each. Larger zones are numbered, and looked up in a list.
+
+A hundred thousand ranges of 11-digit addresses take five levels and about 1.1 MB. A map that's small or thinly spread, or has over 65,535 zones, gets no pages, and its upper levels go all the way down. It has the same answers, and at that size takes up to twice as long to give them.
 
 ## Speed
-    stet build bench/main.stet -o tmp/bench && tmp/bench
+    stet build bench/day.stet -o tmp/day && tmp/day
 
-That makes ten million lookups among a hundred thousand ranges. These are typical times on one core of a shared Xeon, where building the map takes about 10 ms.
+That times a depot's day: one map of a hundred thousand ranges, and ten million parcels, each added to its zone's tally. These are the best times of twenty runs on one core of a shared Xeon. When the machine is busy, they can double.
 
 | | AVX-512 | AVX2 |
 |-|-:|-:|
-| A plain binary search | 0.65 s | 0.65 s |
-| `find` | 0.25 s | 0.31 s |
-| `find_all` | 0.13 s | 0.16 s |
+| Building the map | 5 ms | 6 ms |
+| Five million calls of `find` | 93 ms | 133 ms |
+| Five million addresses by `find_all` | 41 ms | 62 ms |
+
+bench/main.stet times both calls beside a plain binary search, which takes five to seven times as long as `find` on a map with pages. The package starts no threads. They made `find_all` a little faster, and the whole day slower.
 
 ## What's proved
 - Ranges are refused exactly when one is backward or two share an address, whatever their order.
 - A refusal names a range of your list that really is backward, or two different ones that really share an address.
-- The table of stretches that the tree is built from is in order, takes in every address, and gives each one its range's zone, or none if no range covers it. Checking the ranges and making that table never panic.
+- For a map without pages, the table of stretches that the tree is built from is in order, takes in every address, and gives each one its range's zone, or none if no range covers it. Checking the ranges and making that table never panic.
+- `find` doesn't allocate.
 
 ## What's only tested
-Building the tree and searching it aren't proved, so **the answers of `find` and `find_all` are only tested**. They're compared with a plain binary search at and beside each range's ends, for every count of ranges up to 150, for 100,000, and for generated ranges. The tree is also tried with every count of keys up to 700, and on both sides of each size that adds a level, up to six levels. test/full_size.sh compares ten million answers of the optimized build, with and without AVX-512, and fails if they take over five seconds. A refusal's wording is tested too.
+Building the tree and searching it aren't proved, so **the answers of `find` and `find_all` are only tested**. That includes filling the pages, though their stretches come from the same code as that table's.
 
-The tree's indexes are checked at run time.
+The answers are compared with a plain binary search at and beside each range's ends, with and without pages, for every count of ranges up to 150, for 100,000, and for generated ranges. The upper levels are also tried with every count of keys up to 750, and on both sides of each size that adds a level, up to six levels. Pages are tried as they fill up, and where the low 32 bits of an address wrap around. test/full_size.sh compares ten million answers of the optimized build for each layout, with and without AVX-512, and fails if they take over five seconds. A refusal's wording is tested too, and which of several mistakes it reports.
+
+An index that the compiler can't show to be safe is checked at run time.
