@@ -93,7 +93,9 @@ test "a map isn't built from ranges that clash" {
 test "it agrees with a binary search, however full the last node is" {
   var rng = random.new(1)
   for count in 0..=150 {
-    expect_same_as_binary_search(made_up_ranges(count, edit rng), edit rng)
+    ranges = made_up_ranges(count, edit rng)
+    expect every_layout(ranges).size == 2
+    expect_same_as_binary_search(ranges, edit rng)
   }
 }
 
