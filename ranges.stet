@@ -31,8 +31,9 @@ Refusal is Shown {
 // Returns the ranges' indexes, from the lowest range to the highest, or refuses the ranges.
 pub fn address_order(ranges: [AddressRange]) -> List<Int> fails Refusal {
   claim succeeds == is_sound(ranges)
-  claim if fails Refusal.backward(listed) { is_backward(listed, ranges) }
+  claim if fails Refusal.backward(listed) { is_first_backward(listed, ranges) }
   claim if fails Refusal.overlap(lower, upper) { is_clash(lower, upper, ranges) }
+  claim if fails Refusal.overlap(_, upper) { is_sound_below(upper.range.first, ranges) }
   claim if succeeds { is_address_order(result, ranges) }
   claim never panics
 
@@ -118,8 +119,21 @@ pub spec fn is_address_order(order: [Int], ranges: [AddressRange]) -> Bool {
     }
 }
 
-pub spec fn is_backward(listed: ListedRange, ranges: [AddressRange]) -> Bool {
-  is_listed(listed, ranges) and listed.range.last < listed.range.first
+pub spec fn is_first_backward(listed: ListedRange, ranges: [AddressRange]) -> Bool {
+  is_listed(listed, ranges)
+    and listed.range.last < listed.range.first
+    and every i in 0..listed.index { ranges[i].first <= ranges[i].last }
+}
+
+// No range is backward, and no two of them share an address that's below `limit`.
+pub spec fn is_sound_below(limit: Int, ranges: [AddressRange]) -> Bool {
+  (every range in ranges { range.first <= range.last }) and every i in 0..ranges.size {
+    every j in 0..i {
+      every address: Int {
+        if covers(ranges[i], address) and covers(ranges[j], address) { limit <= address }
+      }
+    }
+  }
 }
 
 // They're two different entries of the list, and both cover the address that the message names.

@@ -68,6 +68,29 @@ test "three small ranges are refused just when an address is in two of them" {
   }
 }
 
+// Tries every address from the lowest up, and says which mistake a refusal has to end with.
+fn plain_verdict(ranges: [AddressRange], lowest: Int, highest: Int) -> Text {
+  if ranges.find_where(range => range.last < range.first) is some(index) {
+    return "{ListedRange { index, range: ranges[index] }} ends before it starts"
+  }
+
+  for address in lowest..=highest {
+    if ranges.count(range => range.first <= address <= range.last) > 1 {
+      return "both cover address {address}"
+    }
+  }
+
+  "accepted"
+}
+
+test "a refusal reports the mistake that a plain search finds first" (ends: List<(u8, u8)>) {
+  // Negative addresses take the other sort, and a width of -1 makes a backward range.
+  base = each(0, -100)
+  least_width = each(0, -1)
+  ranges = ends.map(((at, width)) => span(base + at, base + at + least_width + width % 8))
+  expect refusal_text(ranges).ends_with(plain_verdict(ranges, base, base + 300))
+}
+
 // The plain version of `indexes_by_first`.
 fn plainly_sorted(ranges: [AddressRange]) -> List<Int> {
   ranges.sorted_indexes((a, b) => a.first < b.first)

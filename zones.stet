@@ -6,7 +6,7 @@
 pub module
 
 import ./ranges as address_ranges {
-  address_order, is_address_order, is_backward, is_clash, is_sound,
+  address_order, is_address_order, is_clash, is_first_backward, is_sound, is_sound_below,
 }
 import ./pages { Label, NoRoom, PageWriter, Pages }
 import ./stretches { Stretches, each_stretch }
@@ -44,8 +44,9 @@ type Below =
 // if two share an address, even if they have the same zone.
 pub fn ZoneMap.new(ranges: [AddressRange]) -> ZoneMap fails Refusal {
   claim succeeds == is_sound(ranges)
-  claim if fails Refusal.backward(listed) { is_backward(listed, ranges) }
+  claim if fails Refusal.backward(listed) { is_first_backward(listed, ranges) }
   claim if fails Refusal.overlap(lower, upper) { is_clash(lower, upper, ranges) }
+  claim if fails Refusal.overlap(_, upper) { is_sound_below(upper.range.first, ranges) }
   tested claim if succeeds {
     every range in ranges {
       result.find(range.first) == range.zone and result.find(range.last) == range.zone
