@@ -1,6 +1,6 @@
 // Times ten million made-up lookups among a hundred thousand ranges, beside a plain binary search.
 // It does so for each way that a map can be laid out, and fails if any answer differs, or if the
-// lookups take too long.
+// lookups take too long or aren't clearly faster than the binary search.
 import random
 import zones { AddressRange, Zone, ZoneMap }
 
@@ -9,6 +9,12 @@ const lookup_count = 10_000_000
 
 // SPEC.md asks for "seconds". A usual time is a small fraction of one.
 const time_limit = 5s
+
+// A binary search would meet that limit too, so the lookups have to be this many times as fast as
+// one. They're usually at least 3 times as fast. A busy machine can spoil a timing, so it gets
+// several tries.
+const min_speedup = 2
+const max_tries = 4
 
 // Widths and gaps are multiplied by `scale`, and zones are counted from `first_zone`.
 table Shape   | title: Str            | scale: Int | first_zone: Int {
@@ -72,23 +78,29 @@ fn passes(shape: Shape) -> Bool {
     "{shape.title}: built from {range_count.with_commas()} ranges in {(Clock.monotonic() - start).ms()} ms"
   )
 
-  plain = timed("binary search", () => addresses.map(address => binary_search(sorted, address)))
-  singly = timed("find", () => addresses.map(address => map.find(address)))
-  together = timed("find_all", () => map.find_all(addresses))
+  for _ in 0..max_tries {
+    plain = timed("binary search", () => addresses.map(address => binary_search(sorted, address)))
+    singly = timed("find", () => addresses.map(address => map.find(address)))
+    together = timed("find_all", () => map.find_all(addresses))
 
-  if singly.answers != plain.answers or together.answers != plain.answers {
-    Log.line("an answer differs from the binary search's")
-    return false
+    if singly.answers != plain.answers or together.answers != plain.answers {
+      Log.line("an answer differs from the binary search's")
+      return false
+    }
+
+    slower_time = max(singly.time, together.time)
+    if slower_time > time_limit {
+      Log.line("the lookups took over {time_limit}")
+      return false
+    }
+
+    uncovered = plain.answers.count(zone => zone is none)
+    Console.print(
+      "all {lookup_count.with_commas()} answers agree, and {uncovered.with_commas()} have no zone"
+    )
+    if slower_time * min_speedup <= plain.time { return true }
   }
 
-  if max(singly.time, together.time) > time_limit {
-    Log.line("the lookups took over {time_limit}")
-    return false
-  }
-
-  uncovered = plain.answers.count(zone => zone is none)
-  Console.print(
-    "all {lookup_count.with_commas()} answers agree, and {uncovered.with_commas()} have no zone"
-  )
-  true
+  Log.line("the lookups weren't {min_speedup} times as fast as the binary search")
+  false
 }
