@@ -4,6 +4,7 @@
 // The nodes are stored level by level from the root, so node n's children are 9n + 1 to 9n + 9. A
 // node's eight keys separate its nine children, so the number of them that are smaller is the child
 // to descend to. The children of the last level aren't stored. They're the ranks, in order.
+part proofs/tree
 
 // Eight Ints fill one cache line, which is one AVX-512 vector or two of AVX2's.
 const node_width = 8
@@ -20,12 +21,42 @@ type Node = [Int; node_width]
 
 // The levels are complete, so that the arithmetic holds, but the last may stop after the last key.
 // `first_rank` is the number of the child that stands for rank 0.
-pub type SearchTree { nodes: List<Node>, levels: Size, first_rank: Size } where nodes.size > fanout
+pub type SearchTree {
+  nodes: List<Node>,
+  levels: Size,
+  first_rank: Size,
+  // The keys that it was built from, for claims to name. A build doesn't store them.
+  pub readonly keys: ProofOnly<List<Int>>,
+} where nodes.size > fanout
+  claim is_ascending(@keys)
+  claim has_shape(@keys.size, @levels, @first_rank, @nodes.size)
+  claim has_keys(@nodes, @keys, @levels)
 
-// The keys have to be in ascending order.
+pub spec fn is_ascending(keys: [Int]) -> Bool {
+  every j in 0..keys.size {
+    every i in 0..j { keys[i] <= keys[j] }
+  }
+}
+
+// The keys before `rank` are smaller than `key`, and the rest aren't, if they're in order.
+pub spec fn is_rank(rank: Int, key: Int, keys: [Int]) -> Bool {
+  0 <= rank <= keys.size
+    and (rank == 0 or keys[rank - 1] < key)
+    and (rank == keys.size or key <= keys[rank])
+}
+
 pub fn SearchTree.new(keys: [Int]) -> SearchTree {
+  proved require is_ascending(keys)
+  claim result.keys == keys
+  claim never panics
+  claim terminates
+
   var levels: Size = min_levels, ranks_per_node = fanout.pow(min_levels)
   while ranks_per_node <= keys.size {
+    invariant min_levels <= levels <= ranks_per_node and ranks_per_node == fanout_to(levels)
+    invariant levels == min_levels or fanout_to(levels - 1) <= keys.size
+    decreases max(keys.size + 1 - ranks_per_node, 0)
+
     ranks_per_node *= fanout
     levels += 1
   }
@@ -36,8 +67,20 @@ pub fn SearchTree.new(keys: [Int]) -> SearchTree {
 
   var nodes = List<Node>(), level_size = 1
   nodes.reserve_exact(first_rank / fanout + last_level_size)
-  for _ in 0..levels {
+  for level in 0..levels {
+    invariant level_size == fanout_to(level) and ranks_per_node == fanout_to(levels - level)
+    invariant nodes.size
+      == if level < levels { level_start(level) } else { level_start(levels - 1) + last_level_size }
+    invariant has_keys(nodes, keys, levels)
+
+    proof powers_multiply(level, levels - level)
+    proof powers_grow(level, levels - 1)
+    proof powers_grow(min(level, levels - 2), levels - 2)
     for at in 0..min(level_size, last_level_size) {
+      invariant nodes.size == level_start(level) + at
+      invariant has_keys(nodes, keys, levels)
+
+      proof is_in_level(nodes.size, level)
       nodes.push(node_of(keys, at * ranks_per_node, ranks_per_node / fanout))
     }
 
@@ -45,11 +88,13 @@ pub fn SearchTree.new(keys: [Int]) -> SearchTree {
     ranks_per_node /= fanout
   }
 
-  SearchTree { nodes, levels, first_rank }
+  SearchTree { nodes, levels, first_rank, keys: proof_only(keys) }
 }
 
 // Returns a node with the last key of each run of `run_size` keys, from `start` on.
 fn node_of(keys: [Int], start: Int, run_size: Int) -> Node {
+  claim is_node_of(result, keys, start, run_size)
+
   var node = [padding; node_width]
   for k in 0..node_width {
     if keys.get(start + (k + 1) * run_size - 1) is some(key) { node[k] = key }
@@ -60,8 +105,20 @@ fn node_of(keys: [Int], start: Int, run_size: Int) -> Node {
 
 // Returns the number of keys that are smaller than `key`. Call it from a `simd fn`.
 pub inline fn SearchTree.rank(self, key: Int) -> Int {
+  claim is_rank(result, key, @keys)
+  claim never panics
+  claim terminates
+
   var at = @grandchild_toward(key)
-  while at < @nodes.size { at = @child_toward(at, key) }
+  spec var level = min_levels
+  while at < @nodes.size {
+    invariant @is_on_path(at, level, key)
+    decreases @levels - level
+
+    at = @child_toward(at, key)
+    spec level += 1
+  }
+
   at - @first_rank
 }
 
@@ -69,6 +126,8 @@ pub inline fn SearchTree.rank(self, key: Int) -> Int {
 // for memory overlap. Call it from a `simd fn`.
 pub inline fn SearchTree.rank_each(self, keys: [Int], edit ranks: [Int]) {
   require ranks.size == keys.size
+  claim every i, key in keys { is_rank(ranks[i], key, @keys) }
+  claim never panics
 
   if @levels == min_levels {
     for i, key in keys { ranks[i] = @grandchild_toward(key) - @first_rank }
@@ -76,23 +135,53 @@ pub inline fn SearchTree.rank_each(self, keys: [Int], edit ranks: [Int]) {
   }
 
   for i, key in keys { ranks[i] = @grandchild_toward(key) }
-  for _ in min_levels..@levels - 1 {
-    for i, key in keys { ranks[i] = @child_toward(ranks[i], key) }
+  for level in min_levels..@levels - 1 {
+    invariant every i, key in keys { @is_on_path(ranks[i], level, key) }
+
+    for i, key in keys {
+      invariant every j in 0..i { @is_on_path(ranks[j], level + 1, keys[j]) }
+      invariant every j in i..keys.size { @is_on_path(ranks[j], level, keys[j]) }
+
+      ranks[i] = @child_toward(ranks[i], key)
+    }
   }
 
-  for i, key in keys { ranks[i] = @child_toward(ranks[i], key) - @first_rank }
+  for i, key in keys {
+    invariant every j in 0..i { is_rank(ranks[j], keys[j], @keys) }
+    invariant every j in i..keys.size { @is_on_path(ranks[j], @levels - 1, keys[j]) }
+
+    ranks[i] = @child_toward(ranks[i], key) - @first_rank
+  }
 }
 
 inline fn SearchTree.grandchild_toward(self, key: Int) -> Int {
+  claim @is_on_path(result, min_levels, key)
+  claim never panics
+
+  proof root_is_on_path(self, key)
   @child_toward(@child_toward(0, key), key)
 }
 
 inline fn SearchTree.child_toward(self, at: Int, key: Int) -> Int {
+  claim every level: Int {
+    if @is_on_path(at, level, key) { @is_on_path(result, level + 1, key) }
+  }
+
+  prove every level: Int {
+    if @is_on_path(at, level, key) and 0 <= at < @nodes.size {
+      @is_on_path(at * fanout + 1 + smaller_count(@nodes[at], key), level + 1, key)
+    }
+  } by {
+    child_is_on_path(self, at, level, key)
+  }
+
   at * fanout + 1 + count_smaller(@nodes[at], key)
 }
 
 // In a `simd fn`, this is a vector comparison of the whole node, and a count of its mask's bits.
 inline fn count_smaller(node: Node, key: Int) -> Int {
+  claim result == smaller_count(node, key)
+
   var smaller: u32 = 0
   for k in 0..node_width {
     smaller |= if node[k] < key { u32(1) << k } else { 0 }
