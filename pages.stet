@@ -5,6 +5,7 @@
 // one block, so within it the low 32 bits of two addresses compare just as the addresses do. A page
 // has a root, 17 branches and 289 leaves, and a leaf has the labels of 11 stretches. Page n's
 // branches are 17n to 17n + 16, and so are branch n's leaves.
+part proofs/cells
 
 pub type Label = u16
 
@@ -40,30 +41,70 @@ fn last_in_block(block: Int) -> Int { block * (1 << 32) + Int(padding) }
 
 pub type Pages { roots: List<Node>, branches: List<Node>, leaves: List<Leaf> }
   where branches.size == roots.size * fanout and leaves.size == branches.size * fanout
+  claim @cells().is_in_order()
+
+pub spec fn Pages.count(self) -> Int { @roots.size }
+
+// The label that a plain search of this page, from its first stretch on, would find.
+pub spec fn Pages.label_at(self, page: Int, address: Int) -> Label {
+  @cells().label(@cells().find(page, address))
+}
+
+// Whether that search ends in this leaf.
+pub spec fn Pages.is_leaf_for(self, leaf: Int, page: Int, address: Int) -> Bool {
+  0 <= page < @count() and leaf == @cells().find(page, address) / leaf_size
+}
 
 // Returns the label of an address that's in this page. Call it from a `simd fn`.
 pub inline fn Pages.label_for(self, page: Int, address: Int) -> Label {
+  proved require 0 <= page < @count()
+  claim result == @label_at(page, address)
+  claim never panics
+
   @label_in(@leaf_for(page, address), address)
 }
 
 // Returns the index of the leaf for an address that's in this page. Call it from a `simd fn`.
 pub inline fn Pages.leaf_for(self, page: Int, address: Int) -> Int {
+  proved require 0 <= page < @count()
+  claim @is_leaf_for(result, page, address)
+  claim never panics
+
   key = i32.wrap(address)
+  proof nodes_lead_to_cell(@cells(), page, address)
   branch = page * fanout + count_smaller(@roots[page], key)
   branch * fanout + count_smaller(@branches[branch], key)
 }
 
 // Returns the label of an address that's in this leaf. Call it from a `simd fn`.
 pub inline fn Pages.label_in(self, leaf_index: Int, address: Int) -> Label {
+  spec page = leaf_index / leaves_per_page
+
+  proved require @is_leaf_for(leaf_index, page, address)
+  claim result == @label_at(page, address)
+  claim never panics
+
+  proof nodes_lead_to_cell(@cells(), page, address)
   leaf = @leaves[leaf_index]
-  smaller = mask_smaller(k => i32.wrap(leaf.load_le32(4 * k)), i32.wrap(address))
+  leaf.load_le16(labels_at + 2 * count_smaller_in_leaf(leaf, i32.wrap(address)))
+}
+
+inline fn count_smaller_in_leaf(leaf: Leaf, key: i32) -> Int {
+  claim every count in 0..=leaf_width {
+    if splits_leaf(count, leaf, key) { result == count }
+  }
+
+  smaller = mask_smaller(k => i32.wrap(leaf.load_le32(4 * k)), key)
 
   // The labels were compared too, so their bits are dropped.
-  slot = Int((smaller & ((1 << leaf_width) - 1)).count_ones())
-  leaf.load_le16(labels_at + 2 * slot)
+  Int((smaller & ((1 << leaf_width) - 1)).count_ones())
 }
 
 inline fn count_smaller(node: Node, key: i32) -> Int {
+  claim every count in 0..=node_width {
+    if splits_node(count, node, key) { result == count }
+  }
+
   Int(mask_smaller(k => node[k], key).count_ones())
 }
 

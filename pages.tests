@@ -1,6 +1,5 @@
 const lowest = Int.min_value()
 const highest = Int.max_value()
-const page_size = fanout * fanout * (leaf_width + 1)
 
 // Writes stretches with these ends and then a last one, labels them in order, and looks for each
 // one's first, middle and last address. Returns the number of pages.
