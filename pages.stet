@@ -5,7 +5,9 @@
 // one block, so within it the low 32 bits of two addresses compare just as the addresses do. A page
 // has a root, 17 branches and 289 leaves, and a leaf has the labels of 11 stretches. Page n's
 // branches are 17n to 17n + 16, and so are branch n's leaves.
-part proofs/cells
+part proofs/cells, proofs/writer
+
+import ./tree { is_ascending, rank_of }
 
 pub type Label = u16
 
@@ -35,7 +37,11 @@ fn leaf_of_padding() -> Leaf {
 
 // A block runs from the smallest signed key to the largest, since AVX2 only compares signed
 // numbers.
-fn block_of(address: Int) -> Int { ((address >> 31) + 1) >> 1 }
+fn block_of(address: Int) -> Int {
+  claim is_in_block(address, result)
+
+  ((address >> 31) + 1) >> 1
+}
 
 fn last_in_block(block: Int) -> Int { block * (1 << 32) + Int(padding) }
 
@@ -137,6 +143,10 @@ pub type PageWriter {
 }
 
 pub fn PageWriter.new(max_pages: Size) -> PageWriter {
+  proved require max_pages <= 1 << 48
+  claim result.is_valid() and result.next_address() == Int.min_value()
+  claim never panics
+
   var writer = PageWriter { max_pages }
   writer.roots.reserve_exact(max_pages)
   writer.branches.reserve_exact(max_pages * fanout)
@@ -146,9 +156,17 @@ pub fn PageWriter.new(max_pages: Size) -> PageWriter {
 
 // Labels the addresses after the last stretch, up to and including `end`.
 pub inline fn PageWriter.add(edit self, end: Int, label: Label) fails NoRoom {
+  proved require @is_valid() and @next_address() <= end
+  claim if succeeds { @has_added(old self, end, label) }
+  claim never panics
+  claim terminates
+
   // A stretch that leaves its block is cut there. Alone in a page, it needs no key, so one such
   // page takes in any number of blocks.
   while @block < block_of(end) {
+    invariant @has_added(old self, @next_address() - 1, label) and @next_address() <= end
+    decreases block_of(end) - @block
+
     if not @has_open_page() { @block = block_of(end) - 1 }
     @put(last_in_block(@block), label)
   }
@@ -159,6 +177,14 @@ pub inline fn PageWriter.add(edit self, end: Int, label: Label) fails NoRoom {
 // Returns the pages and the last address of each, once a stretch has ended at the highest address.
 pub fn PageWriter.finish(take self) -> (Pages, List<Int>) {
   require @page_ends.last() == Int.max_value()
+  proved require @is_valid()
+  claim is_ascending(result.1) and result.1.last() == Int.max_value()
+  claim result.0.count() == result.1.size
+  claim every address: Int {
+    result.0.label_at(rank_of(address, result.1), address) == (old self).label_at(address)
+  }
+
+  claim never panics
 
   // The spare room stays. It's never touched, and giving it back would copy the leaves.
   PageWriter { roots, branches, leaves, page_ends, .. } = take self
@@ -167,15 +193,38 @@ pub fn PageWriter.finish(take self) -> (Pages, List<Int>) {
 
 fn PageWriter.has_open_page(self) -> Bool { @page_ends.size < @roots.size }
 
-// A stretch's end becomes a key in the lowest node in which it isn't the last child.
+// Adds a stretch that ends in the writer's block.
 inline fn PageWriter.put(edit self, end: Int, label: Label) fails NoRoom {
+  proved require @can_put(end)
+  claim if succeeds { @has_added(old self, end, label) }
+  claim never panics
+
   if not @has_open_page() { @open_page() }
 
   key = i32.wrap(end)
+  is_full = @fill_cell(key, label)
+  ends_block = key == padding
+  if ends_block { @block += 1 }
+  if is_full or ends_block or end == Int.max_value() { @page_ends.push(end) }
+  proof put_adds_stretch(old self, self, end, label)
+}
+
+// A stretch's end becomes a key in the lowest node in which it isn't the last child. Returns true
+// if there's no such node, since the page is now full.
+inline fn PageWriter.fill_cell(edit self, key: i32, label: Label) -> Bool {
+  spec cell = old @cursor()
+
+  proved require @cells().has_whole_pages() and @slot < leaf_size and @leaf < @leaves.size
+  claim result == is_last_in_page(cell)
+  claim @cells().has_filled((old self).cells(), cell, key, label) and @roots.size == old @roots.size
+  claim @cursor() == cell + 1 and @slot < leaf_size
+  claim @page_ends == old @page_ends and @block == old @block
+  claim never panics
+
   var is_full = false
-  @leaves[@leaf].store_le16(labels_at + 2 * @slot, label)
+  set_label(edit @leaves[@leaf], @slot, label)
   if @slot < leaf_width {
-    @leaves[@leaf].store_le32(4 * @slot, u32.wrap(key))
+    set_key(edit @leaves[@leaf], @slot, key)
     @slot += 1
   } else {
     branch = @leaf / fanout
@@ -191,12 +240,37 @@ inline fn PageWriter.put(edit self, end: Int, label: Label) fails NoRoom {
     @slot = 0
   }
 
-  ends_block = key == padding
-  if ends_block { @block += 1 }
-  if is_full or ends_block or end == Int.max_value() { @page_ends.push(end) }
+  is_full
+}
+
+inline fn set_key(edit leaf: Leaf, slot: Int, key: i32) {
+  proved require 0 <= slot < leaf_width
+  claim every k in 0..leaf_width {
+    key_in(leaf, k) == if k == slot { key } else { key_in(old leaf, k) }
+  }
+
+  claim every k in 0..leaf_size { label_in(leaf, k) == label_in(old leaf, k) }
+
+  leaf.store_le32(4 * slot, u32.wrap(key))
+}
+
+inline fn set_label(edit leaf: Leaf, slot: Int, label: Label) {
+  proved require 0 <= slot < leaf_size
+  claim every k in 0..leaf_size {
+    label_in(leaf, k) == if k == slot { label } else { label_in(old leaf, k) }
+  }
+
+  claim every k in 0..leaf_width { key_in(leaf, k) == key_in(old leaf, k) }
+
+  leaf.store_le16(labels_at + 2 * slot, label)
 }
 
 fn PageWriter.open_page(edit self) fails NoRoom {
+  proved require @cells().has_whole_pages()
+  claim if succeeds {
+    @cells().has_new_page((old self).cells()) and @leaf == old @leaves.size and @slot == 0
+  }
+
   if @roots.size == @max_pages { fail NoRoom {} }
 
   @leaf = @leaves.size

@@ -38,11 +38,15 @@ pub spec fn is_ascending(keys: [Int]) -> Bool {
   }
 }
 
-// The keys before `rank` are smaller than `key`, and the rest aren't, if they're in order.
-pub spec fn is_rank(rank: Int, key: Int, keys: [Int]) -> Bool {
-  0 <= rank <= keys.size
-    and (rank == 0 or keys[rank - 1] < key)
-    and (rank == keys.size or key <= keys[rank])
+// The number of keys that come before the first one that isn't smaller than `key`.
+pub spec fn rank_of(key: Int, keys: [Int]) -> Int {
+  opaque
+
+  claim 0 <= result <= keys.size
+  claim every i in 0..result { keys[i] < key }
+  claim result == keys.size or key <= keys[result]
+
+  keys.find_where(each => key <= each) else keys.size
 }
 
 pub fn SearchTree.new(keys: [Int]) -> SearchTree {
@@ -105,7 +109,7 @@ fn node_of(keys: [Int], start: Int, run_size: Int) -> Node {
 
 // Returns the number of keys that are smaller than `key`. Call it from a `simd fn`.
 pub inline fn SearchTree.rank(self, key: Int) -> Int {
-  claim is_rank(result, key, @keys)
+  claim result == rank_of(key, @keys)
   claim never panics
   claim terminates
 
@@ -126,7 +130,7 @@ pub inline fn SearchTree.rank(self, key: Int) -> Int {
 // for memory overlap. Call it from a `simd fn`.
 pub inline fn SearchTree.rank_each(self, keys: [Int], edit ranks: [Int]) {
   require ranks.size == keys.size
-  claim every i, key in keys { is_rank(ranks[i], key, @keys) }
+  claim every i, key in keys { ranks[i] == rank_of(key, @keys) }
   claim never panics
 
   if @levels == min_levels {
@@ -147,7 +151,7 @@ pub inline fn SearchTree.rank_each(self, keys: [Int], edit ranks: [Int]) {
   }
 
   for i, key in keys {
-    invariant every j in 0..i { is_rank(ranks[j], keys[j], @keys) }
+    invariant every j in 0..i { ranks[j] == rank_of(keys[j], @keys) }
     invariant every j in i..keys.size { @is_on_path(ranks[j], @levels - 1, keys[j]) }
 
     ranks[i] = @child_toward(ranks[i], key) - @first_rank

@@ -123,7 +123,7 @@ proof fn path_ends_at_rank(tree: SearchTree, at: Int, level: Int, key: Int) {
 
   claim 0 <= level <= tree.levels and 0 <= at <= 1 << 62
   claim (at < tree.nodes.size) == (level < tree.levels)
-  claim if level == tree.levels { is_rank(at - tree.first_rank, key, tree.keys) }
+  claim if level == tree.levels { at - tree.first_rank == rank_of(key, tree.keys) }
   if level < tree.levels - 1 { powers_grow(level + 1, tree.levels - 1) }
 }
 
