@@ -17,6 +17,14 @@ pub fn Stretches.of(ranges: [AddressRange], order: [Int]) -> Stretches {
 
   var ends = List<Int>(), zones = List<Zone?>()
   each_stretch(ranges, order, (end, zone) => {
+    invariant Stretches { ends, zones }.describes(ranges)
+
+    prove is_stretch(
+      if ends.last() is some(last) { last + 1 } else { Int.min_value() },
+      end,
+      zone,
+      ranges,
+    )
     ends.push(end)
     zones.push(zone)
   })
@@ -38,6 +46,14 @@ pub inline fn each_stretch<E>(ranges: [AddressRange], order: [Int], visit: fn(In
   }
 
   visit(Int.max_value(), none)
+}
+
+// Every address from `first` to `last` has this zone, or none.
+pub spec fn is_stretch(first: Int, last: Int, zone: Zone?, ranges: [AddressRange]) -> Bool {
+  opaque
+  every address: Int {
+    if first <= address <= last { is_zone_of(zone, address, ranges) }
+  }
 }
 
 // The stretches are in order, and each has the right zone for every address in it.

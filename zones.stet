@@ -5,12 +5,14 @@
 
 pub module
 
+part proofs/labels
+
 import ./ranges as address_ranges {
-  address_order, is_address_order, is_clash, is_first_backward, is_sound, is_sound_below,
+  address_order, covers, is_address_order, is_clash, is_first_backward, is_sound, is_sound_below,
 }
 import ./pages { Label, NoRoom, PageWriter, Pages }
-import ./stretches { Stretches, each_stretch }
-import ./tree { SearchTree }
+import ./stretches { Stretches, each_stretch, is_stretch, is_zone_of }
+import ./tree { SearchTree, rank_of }
 
 pub type Zone = address_ranges.Zone
 pub type AddressRange = address_ranges.AddressRange
@@ -31,6 +33,9 @@ const ranges_per_page = 1000
 const no_zone = Label.max_value()
 
 pub type ZoneMap { tree: SearchTree, below: Below }
+  // Every address leads to a page or a stretch, and on to an answer.
+  claim @tree.keys.last() == Int.max_value()
+  claim @below.has_answers(@tree.keys)
 
 // What the tree's ranks stand for.
 type Below =
@@ -40,6 +45,33 @@ type Below =
   // A rank is a stretch, and an index in the list.
   | stretches(List<Zone?>)
 
+spec fn Below.has_answers(self, ends: [Int]) -> Bool {
+  match self {
+    :pages(pages, zones) => pages.count() == ends.size and every address: Int {
+      zones.size == 0 or pages.label_at(rank_of(address, ends), address) < zones.size
+    }
+    :stretches(zones) => zones.size == ends.size
+  }
+}
+
+// What plain searches of the tree's keys, and then of a page, would find.
+spec fn ZoneMap.zone_at(self, address: Int) -> Zone? {
+  rank = rank_of(address, @tree.keys)
+  match @below {
+    :pages(pages, zones) => meaning_of(pages.label_at(rank, address), zones)
+    :stretches(zones) => if rank < zones.size { zones[rank] } else { none }
+  }
+}
+
+// What `zone_of` returns, with a value for every label.
+spec fn meaning_of(label: Label, zones: [Zone?]) -> Zone? {
+  if label < zones.size { zones[label] } else if label == no_zone { none } else { Zone(label) }
+}
+
+spec fn ZoneMap.describes(self, ranges: [AddressRange]) -> Bool {
+  every address: Int { is_zone_of(@zone_at(address), address, ranges) }
+}
+
 // Builds a read-only map from ranges in any order. It refuses them if one ends before it starts, or
 // if two share an address, even if they have the same zone.
 pub fn ZoneMap.new(ranges: [AddressRange]) -> ZoneMap fails Refusal {
@@ -47,11 +79,24 @@ pub fn ZoneMap.new(ranges: [AddressRange]) -> ZoneMap fails Refusal {
   claim if fails Refusal.backward(listed) { is_first_backward(listed, ranges) }
   claim if fails Refusal.overlap(lower, upper) { is_clash(lower, upper, ranges) }
   claim if fails Refusal.overlap(_, upper) { is_sound_below(upper.range.first, ranges) }
-  tested claim if succeeds {
+
+  // Every address of a range goes to that range's zone, and no other address gets a zone.
+  claim if succeeds {
     every range in ranges {
-      result.find(range.first) == range.zone and result.find(range.last) == range.zone
+      every address: Int {
+        if covers(range, address) { result.find(address) == range.zone }
+      }
     }
   }
+
+  claim if succeeds {
+    every address: Int {
+      if every range in ranges { not covers(range, address) } { result.find(address) is none }
+    }
+  }
+
+  claim never panics
+  claim terminates
 
   order = address_order(ranges)
   with_pages(ranges, order, ranges.size / ranges_per_page) else without_pages(ranges, order)
@@ -59,16 +104,23 @@ pub fn ZoneMap.new(ranges: [AddressRange]) -> ZoneMap fails Refusal {
 
 // Returns none if the ranges don't fit in that many pages, or there are more zones than labels.
 fn with_pages(ranges: [AddressRange], order: [Int], max_pages: Size) -> ZoneMap? {
+  proved require is_address_order(order, ranges) and max_pages <= 1 << 48
+  claim if result is some(map) { map.describes(ranges) }
+  claim never panics
+
   var writer = PageWriter.new(max_pages), labels = Map<Zone?, Int>()
   are_zones_labels = ranges.all(range => range.zone < no_zone)
+  spec var start = Int.min_value()
   each_stretch(ranges, order, (end, zone) => {
-    label = if are_zones_labels {
-      Int(zone else no_zone)
-    } else {
-      labels.get_or_insert(zone, labels.size)
-    }
+    invariant writer.is_valid() and writer.next_address() == start
+    invariant is_numbering(labels) and (labels.size == 0 or not are_zones_labels)
+    invariant has_zones(writer, labels.keys(), are_zones_labels, ranges)
 
-    writer.add(end, Label.of(label) else fail NoRoom {})
+    prove start <= end
+    prove is_stretch(start, end, zone, ranges)
+    label = if are_zones_labels { Label(zone else no_zone) } else { number_of(zone, edit labels) }
+    writer.add(end, label)
+    spec start = end + 1
   }) catch NoRoom(_) {
     return none
   }
@@ -77,8 +129,22 @@ fn with_pages(ranges: [AddressRange], order: [Int], max_pages: Size) -> ZoneMap?
   ZoneMap { tree: SearchTree.new(page_ends), below: :pages(pages, labels.keys()) }
 }
 
+// Returns the zone's index among the keys of `labels`, and adds it there if it's new.
+inline fn number_of(zone: Zone?, edit labels: Map<Zone?, Int>) -> Label fails NoRoom {
+  proved require is_numbering(labels)
+  claim if succeeds {
+    is_numbering(labels) and (old labels).keys().is_prefix_of(labels.keys())
+  }
+
+  claim if succeeds { result < labels.size and labels.keys()[result] == zone }
+  claim never panics
+
+  Label.of(labels.get_or_insert(zone, labels.size)) else fail NoRoom {}
+}
+
 fn without_pages(ranges: [AddressRange], order: [Int]) -> ZoneMap {
   proved require is_address_order(order, ranges)
+  claim result.describes(ranges)
 
   Stretches { ends, zones } = Stretches.of(ranges, order)
   ZoneMap { tree: SearchTree.new(ends), below: :stretches(zones) }
@@ -86,6 +152,9 @@ fn without_pages(ranges: [AddressRange], order: [Int]) -> ZoneMap {
 
 // Returns the zone of the range that covers the address, or none if no range does.
 pub simd fn ZoneMap.find(self, address: Int) -> Zone? {
+  claim result == @zone_at(address)
+  claim never panics
+  claim terminates
   claim never allocates
 
   rank = @tree.rank(address)
@@ -97,10 +166,18 @@ pub simd fn ZoneMap.find(self, address: Int) -> Zone? {
 
 // Returns what `find` would for each address, in the same order. On a long list it's faster.
 pub simd fn ZoneMap.find_all(self, addresses: [Int]) -> List<Zone?> {
+  claim result.size == addresses.size
+  claim every i, address in addresses { result[i] == @find(address) }
+  claim never panics
+  claim terminates
+
   if addresses.size < min_group_size { return addresses.map(address => @find(address)) }
 
   var found = List<Zone?>.filled(addresses.size, none), scratch = [0; group_size]
   for start in 0..addresses.size by group_size {
+    invariant found.size == addresses.size
+    invariant every i in 0..min(start, addresses.size) { found[i] == @zone_at(addresses[i]) }
+
     group = addresses[start..].first_items(group_size)
     edit answers = found[start..start + group.size]
     edit at = scratch[..group.size]
@@ -109,6 +186,12 @@ pub simd fn ZoneMap.find_all(self, addresses: [Int]) -> List<Zone?> {
     match @below {
       :pages(pages, zones) => {
         for i, address in group {
+          invariant every j in 0..i {
+            pages.is_leaf_for(at[j], rank_of(group[j], @tree.keys), group[j])
+          }
+
+          invariant every j in i..group.size { at[j] == rank_of(group[j], @tree.keys) }
+
           next_group.prefetch(i)
           at[i] = pages.leaf_for(at[i], address)
         }

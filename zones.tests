@@ -100,7 +100,6 @@ test "it agrees with a binary search, however full the last node is" {
 }
 
 test "it agrees with a binary search on a hundred thousand ranges" {
-  set_max_claim_steps(100_000_000)
   set_time_limit(120s)
   var rng = random.new(2)
   expect_same_as_binary_search(made_up_ranges(100_000, edit rng), edit rng)
@@ -127,7 +126,6 @@ test "find_all answers every address, however many are left over from its groups
 }
 
 test "a depot's ranges get pages, and it agrees with a binary search on them" {
-  set_max_claim_steps(100_000_000)
   set_time_limit(120s)
   var rng = random.new(3)
   ranges = made_up_ranges(100_000, edit rng, width_bits: 25).map(
@@ -139,7 +137,6 @@ test "a depot's ranges get pages, and it agrees with a binary search on them" {
 }
 
 test "thinly spread ranges get no pages, which would be nearly empty" {
-  set_max_claim_steps(20_000_000)
   ranges = List.filled_by(5000, i => span(i * (1 << 32), i * (1 << 32) + 9, 1))
   expect ZoneMap.new(ranges).below is :stretches(_)
 }
@@ -151,7 +148,6 @@ test "a zone near the largest label isn't taken for another, or for none" {
 }
 
 test "large zones get pages too, until there are more zones than labels" {
-  set_max_claim_steps(100_000_000)
   set_time_limit(120s)
 
   // Having no zone takes a label too.
