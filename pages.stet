@@ -164,6 +164,7 @@ pub inline fn PageWriter.add(edit self, end: Int, label: Label) fails NoRoom {
   // A stretch that leaves its block is cut there. Alone in a page, it needs no key, so one such
   // page takes in any number of blocks.
   while @block < block_of(end) {
+    // The parts that were cut off so far have their label, and some of the stretch is left.
     invariant @has_added(old self, @next_address() - 1, label) and @next_address() <= end
     decreases block_of(end) - @block
 

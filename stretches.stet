@@ -19,6 +19,7 @@ pub fn Stretches.of(ranges: [AddressRange], order: [Int]) -> Stretches {
   each_stretch(ranges, order, (end, zone) => {
     invariant Stretches { ends, zones }.describes(ranges)
 
+    // Each stretch starts where the last one ended, and its addresses all have this zone.
     prove is_stretch(
       if ends.last() is some(last) { last + 1 } else { Int.min_value() },
       end,

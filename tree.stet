@@ -143,7 +143,6 @@ pub inline fn SearchTree.rank_each(self, keys: [Int], edit ranks: [Int]) {
     invariant every i, key in keys { @is_on_path(ranks[i], level, key) }
 
     for i, key in keys {
-      invariant every j in 0..i { @is_on_path(ranks[j], level + 1, keys[j]) }
       invariant every j in i..keys.size { @is_on_path(ranks[j], level, keys[j]) }
 
       ranks[i] = @child_toward(ranks[i], key)
@@ -151,7 +150,6 @@ pub inline fn SearchTree.rank_each(self, keys: [Int], edit ranks: [Int]) {
   }
 
   for i, key in keys {
-    invariant every j in 0..i { ranks[j] == rank_of(keys[j], @keys) }
     invariant every j in i..keys.size { @is_on_path(ranks[j], @levels - 1, keys[j]) }
 
     ranks[i] = @child_toward(ranks[i], key) - @first_rank
@@ -162,7 +160,6 @@ inline fn SearchTree.grandchild_toward(self, key: Int) -> Int {
   claim @is_on_path(result, min_levels, key)
   claim never panics
 
-  proof root_is_on_path(self, key)
   @child_toward(@child_toward(0, key), key)
 }
 

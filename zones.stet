@@ -116,7 +116,7 @@ fn with_pages(ranges: [AddressRange], order: [Int], max_pages: Size) -> ZoneMap?
     invariant is_numbering(labels) and (labels.size == 0 or not are_zones_labels)
     invariant has_zones(writer, labels.keys(), are_zones_labels, ranges)
 
-    prove start <= end
+    // Each stretch starts where the last one ended, and its addresses all have this zone.
     prove is_stretch(start, end, zone, ranges)
     label = if are_zones_labels { Label(zone else no_zone) } else { number_of(zone, edit labels) }
     writer.add(end, label)
@@ -176,6 +176,8 @@ pub simd fn ZoneMap.find_all(self, addresses: [Int]) -> List<Zone?> {
   var found = List<Zone?>.filled(addresses.size, none), scratch = [0; group_size]
   for start in 0..addresses.size by group_size {
     invariant found.size == addresses.size
+
+    // The earlier groups have their answers.
     invariant every i in 0..min(start, addresses.size) { found[i] == @zone_at(addresses[i]) }
 
     group = addresses[start..].first_items(group_size)
@@ -186,12 +188,6 @@ pub simd fn ZoneMap.find_all(self, addresses: [Int]) -> List<Zone?> {
     match @below {
       :pages(pages, zones) => {
         for i, address in group {
-          invariant every j in 0..i {
-            pages.is_leaf_for(at[j], rank_of(group[j], @tree.keys), group[j])
-          }
-
-          invariant every j in i..group.size { at[j] == rank_of(group[j], @tree.keys) }
-
           next_group.prefetch(i)
           at[i] = pages.leaf_for(at[i], address)
         }

@@ -113,17 +113,14 @@ proof fn nodes_lead_to_cell(cells: Cells, page: Int, address: Int) {
   claim splits_node(leaf % fanout, cells.branches[branch], key)
   claim splits_leaf(cell % leaf_size, cells.leaves[leaf], key)
 
-  prove branch / fanout == page
   prove every k in 0..node_width { (cells.roots[page][k] < key) == (k < branch % fanout) } by {
     other = (page * fanout + k + 1) * fanout * leaf_size - 1
     cell_splits_page(cells, page, address, other)
-    prove cells.key(other) == cells.roots[page][k]
   }
 
   prove every k in 0..node_width { (cells.branches[branch][k] < key) == (k < leaf % fanout) } by {
     other = (branch * fanout + k + 1) * leaf_size - 1
     cell_splits_page(cells, page, address, other)
-    prove cells.key(other) == cells.branches[branch][k]
   }
 
   prove every k in 0..leaf_width {
@@ -131,6 +128,5 @@ proof fn nodes_lead_to_cell(cells: Cells, page: Int, address: Int) {
   } by {
     other = leaf * leaf_size + k
     cell_splits_page(cells, page, address, other)
-    prove cells.key(other) == key_in(cells.leaves[leaf], k)
   }
 }

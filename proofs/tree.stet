@@ -102,11 +102,6 @@ proof fn is_in_level(at: Int, level: Int) {
   if level > 0 { is_in_level((at - 1) / fanout, level - 1) }
 }
 
-proof fn root_is_on_path(tree: SearchTree, key: Int) {
-  require key <= padding
-  claim tree.is_on_path(0, 0, key)
-}
-
 // Counting a node's smaller keys picks the one of its nine runs that has the key's rank.
 proof fn node_narrows(node: Node, keys: [Int], key: Int, start: Int, run_size: Int) {
   require is_ascending(keys), run_size >= 1, key <= padding, Int.min_value() <= key

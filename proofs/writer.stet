@@ -118,60 +118,9 @@ spec fn PageWriter.has_put(self, before: PageWriter, end: Int, label: Label) -> 
     and @page_ends == if ends_page { before.page_ends + [end] } else { before.page_ends }
 }
 
-proof fn keys_rise(cells: Cells, page: Int, i: Int, j: Int) {
-  require cells.is_in_order(), 0 <= page < cells.roots.size
-  require page * page_size <= i <= j < (page + 1) * page_size
-  claim cells.key(i) <= cells.key(j)
-}
-
-proof fn only_one_cell(cells: Cells, cell: Int, page: Int, address: Int) {
-  require cells.is_cell_for(cell, page, address)
-  claim cells.find(page, address) == cell
-}
-
-// The next cell and those after it are empty, and those before it in its page end earlier.
-proof fn cells_beside_the_next(writer: PageWriter, end: Int) {
-  require writer.can_put(end)
-
-  spec first = writer.page_ends.size * page_size
-
-  claim every i in writer.next_cell()..first + page_size { writer.cells().key(i) == padding }
-  claim every i in first..writer.next_cell() {
-    writer.cells().key(i) < writer.next_address() - writer.block * (1 << 32)
-  }
-
-  prove every i in first..writer.next_cell() {
-    writer.cells().key(i) <= writer.cells().key(writer.cursor() - 1)
-  } by {
-    keys_rise(writer.cells(), writer.page_ends.size, i, writer.cursor() - 1)
-  }
-}
-
-proof fn put_keeps_order(before: PageWriter, after: PageWriter, end: Int, label: Label) {
-  require before.can_put(end), after.has_put(before, end, label)
-  claim after.cells().is_in_order()
-
-  cells_beside_the_next(before, end)
-  prove key_of(end) == end - before.block * (1 << 32)
-  prove every j in 0..after.cells().size() {
-    every i in j / page_size * page_size..j { after.cells().key(i) <= after.cells().key(j) }
-  } by {
-    if j < before.next_cell() { keys_rise(before.cells(), j / page_size, i, j) }
-  }
-}
-
 proof fn put_keeps_writer_valid(before: PageWriter, after: PageWriter, end: Int, label: Label) {
   require before.can_put(end), after.has_put(before, end, label)
   claim after.is_valid() and after.next_address() == end + 1
-
-  put_keeps_order(before, after, end, label)
-  cells_beside_the_next(before, end)
-  prove key_of(end) == end - before.block * (1 << 32)
-  prove after.next_address() == end + 1
-  prove after.has_sound_cursor()
-  prove is_ascending(before.page_ends)
-  prove is_ascending(after.page_ends)
-  prove after.has_sound_pages()
 }
 
 proof fn put_labels_address(
@@ -186,7 +135,6 @@ proof fn put_labels_address(
     == if address < before.next_address() { before.label_at(address) } else { label }
 
   page = rank_of(address, before.page_ends)
-  prove is_ascending(before.page_ends)
   prove rank_of(address, after.page_ends) == page
   prove (page == before.page_ends.size) == (before.page_start() <= address)
   prove if is_in_block(address, before.block) {
@@ -194,14 +142,6 @@ proof fn put_labels_address(
   }
 
   prove key_of(end) == end - before.block * (1 << 32)
-  cells_beside_the_next(before, end)
-  if address < before.next_address() {
-    cell = before.cells().find(page, address)
-    prove cell < before.next_cell()
-    only_one_cell(after.cells(), cell, page, address)
-  } else {
-    only_one_cell(after.cells(), before.next_cell(), page, address)
-  }
 }
 
 proof fn put_adds_stretch(before: PageWriter, after: PageWriter, end: Int, label: Label) {
