@@ -10,6 +10,7 @@
 3. Ranges that share an address are refused, and the refusal names two that really do.
 4. Sound ranges are never refused, whatever order they come in.
 5. Ten million lookups among a hundred thousand ranges finish in seconds.
+6. A lookup compares the address with all of a node's keys at once, by vector instructions.
 
 ## Other rules
 - Ranges that overlap are refused even if they have the same zone, or are exact repeats. Ranges that only touch are accepted.

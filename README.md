@@ -59,14 +59,22 @@ That times a depot's day: one map of a hundred thousand ranges, and ten million 
 bench/main.stet times both calls beside a plain binary search, which takes five to seven times as long as `find` on a map with pages. The package starts no threads. They made `find_all` a little faster, and the whole day slower.
 
 ## What's proved
+These are claims on the three calls in zones.stet. They hold for any number of ranges and for every address, with or without pages, and with zones of any size.
+
+- Every address of a range goes to that range's zone, and an address that no range covers has none. So `find` answers just as a binary search would.
+- `find_all` returns what `find` would for each address, in the same order.
 - Ranges are refused exactly when one is backward or two share an address, whatever their order.
-- A refusal names a range of your list that really is backward, or two different ones that really share an address.
-- For a map without pages, the table of stretches that the tree is built from is in order, takes in every address, and gives each one its range's zone, or none if no range covers it. Checking the ranges and making that table never panic.
-- `find` doesn't allocate.
+- A refusal names the first backward range in your list. If there's none, it names two different ranges that really share an address, and no lower address is shared.
+- None of the three calls panics or runs forever, unless memory runs out. `find` doesn't allocate.
+
+The proofs are about the source, and don't cover the compiler that turns it into vector instructions. They assume that Stet's own libraries, such as its sorts and its Map, do what they claim. No rule depends on a check at run time. The compiler keeps a few tests of indexes and sums, which are proved never to fail.
+
+The longer steps are in proofs/. tree.stet there follows a search down the upper levels, cells.stet follows one down a page, writer.stet covers filling the pages, and labels.stet covers numbering large zones.
 
 ## What's only tested
-Building the tree and searching it aren't proved, so **the answers of `find` and `find_all` are only tested**. That includes filling the pages, though their stretches come from the same code as that table's.
+- **That each node takes a vector comparison.** test/vectors.py reads the machine code of `find` and `find_all`, and fails unless each kind of node is compared whole and then counted, by one AVX-512 comparison or two of AVX2's. It's skipped on processors other than x86-64.
+- **Speed, and the answers of the optimized build.** test/full_size.sh compares ten million answers with a binary search's for each layout, with and without AVX-512. It fails if they take over five seconds, or if in four tries they're never twice as fast as that search.
+- **Which maps get pages.** The answers are proved either way, so this only affects speed and memory.
+- **A refusal's wording.**
 
-The answers are compared with a plain binary search at and beside each range's ends, with and without pages, for every count of ranges up to 150, for 100,000, and for generated ranges. The upper levels are also tried with every count of keys up to 750, and on both sides of each size that adds a level, up to six levels. Pages are tried as they fill up, and where the low 32 bits of an address wrap around. test/full_size.sh compares ten million answers of the optimized build for each layout, with and without AVX-512, and fails if they take over five seconds. A refusal's wording is tested too, and which of several mistakes it reports.
-
-An index that the compiler can't show to be safe is checked at run time.
+The tests also check the proved rules by other means. They compare answers with a plain binary search at and beside each range's ends, with and without pages, for every count of ranges up to 150, for 100,000, and for generated ranges. They compare generated refusals with a search of every address.
