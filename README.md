@@ -73,7 +73,7 @@ The longer steps are in proofs/. tree.stet there follows a search down the upper
 
 ## What's only tested
 - **That each node takes a vector comparison.** test/vectors.py reads the machine code of `find` and `find_all`, and fails unless each kind of node is compared whole and then counted, by one AVX-512 comparison or two of AVX2's. It's skipped on processors other than x86-64.
-- **Speed, and the answers of the optimized build.** test/full_size.sh compares ten million answers with a binary search's for each layout, with and without AVX-512. It fails if they take over five seconds, or if in four tries they're never twice as fast as that search.
+- **Speed, and the answers of the optimized build.** test/full_size.sh compares ten million answers with a binary search's for each layout, with and without AVX-512. It fails if they take over five seconds, or if in four tries they're never twice as fast as that search. It also runs bench/edges.stet both ways, which compares the answers for negative and extreme addresses, small maps and short lists.
 - **Which maps get pages.** The answers are proved either way, so this only affects speed and memory.
 - **A refusal's wording.**
 
