@@ -38,7 +38,7 @@ demo/main.stet shows all three calls, and catches a refusal.
     stet build demo/main.stet -o tmp/demo && tmp/demo
 
 ## How it works
-ranges.stet sorts and checks the ranges. stretches.stet cuts the whole line of addresses into stretches, each a range or a gap, and the tree searches their last addresses. Every node is one cache line, and on x86-64 takes one AVX-512 comparison or two of AVX2's, whichever the processor has. Empty places hold the largest key, which is never smaller than an address.
+ranges.stet sorts and checks the ranges. stretches.stet cuts the whole line of addresses into stretches, each a range or a gap, and the tree searches their last addresses. Every node is one cache line, and on x86-64 takes one AVX-512 comparison, two of AVX2's or four of SSE's, whichever the processor has. Empty places hold the largest key, which is never smaller than an address.
 
 - **The upper levels** (tree.stet) have eight Ints to a node, and node n's children are 9n + 1 to 9n + 9.
 - **The lowest three levels** (pages.stet) are pages, whose addresses are close enough together to compare by their low 32 bits. So a node has sixteen keys, and a leaf has ten keys and its eleven zones, of 16 bits each. Larger zones are numbered, and looked up in a list.
@@ -72,7 +72,7 @@ The proofs are about the source, and don't cover the compiler that turns it into
 The longer steps are in proofs/. tree.stet there follows a search down the upper levels, cells.stet follows one down a page, writer.stet covers filling the pages, and labels.stet covers numbering large zones.
 
 ## What's only tested
-- **That each node takes a vector comparison.** test/vectors.py reads the machine code of `find` and `find_all`, and fails unless each kind of node is compared whole and then counted, by one AVX-512 comparison or two of AVX2's. It's skipped on processors other than x86-64.
+- **That each node takes a vector comparison.** test/vectors.py reads the machine code of `find` and `find_all`, and fails unless each kind of node is compared whole and then counted, in the code for AVX-512, AVX2 and SSE. It's skipped on processors other than x86-64.
 - **Speed, and the answers of the optimized build.** test/full_size.sh compares ten million answers with a binary search's for each layout, with and without AVX-512. It fails if they take over five seconds, or if in four tries they're never twice as fast as that search. It also runs bench/edges.stet both ways, which compares the answers for negative and extreme addresses, small maps and short lists.
 - **Which maps get pages.** The answers are proved either way, so this only affects speed and memory.
 - **A refusal's wording.**

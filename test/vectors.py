@@ -13,7 +13,7 @@ VECTOR_BYTES = {"x": 16, "y": 32, "z": 64}
 KEY_BITS = {"d": 32, "q": 64}
 
 # Each processor's copy of a function, and the comparisons that a node should take there.
-COPIES = {"AVX-512": 1, "AVX2": 2}
+COPIES = {"AVX-512": 1, "AVX2": 2, "SSE": 4}
 
 # The nodes that each piece of a function should search, by the size of their keys.
 PIECES = {
@@ -60,7 +60,7 @@ def searched_nodes(instructions, comparisons_per_node):
     """Returns the key size of each whole node that's compared by vectors, and then counted."""
     nodes, compared = [], []
     for line in instructions:
-        if found := re.search(r"\bvpcmp[a-z]+([dq]) .*?\b([xyz])mm\d", line):
+        if found := re.search(r"\bv?pcmp[a-z]+([dq]) .*?\b([xyz])mm\d", line):
             compared.append((KEY_BITS[found[1]], VECTOR_BYTES[found[2]]))
         elif re.search(r"\bpopcnt ", line):
             sizes = [size for _, size in compared]
