@@ -1,5 +1,5 @@
-// Times a sorting depot's day, as TICKET.md describes it, and repeats it until the run takes
-// seconds. A day builds one map, and looks up half its parcels singly and half in manifests.
+// Times a sorting depot's day, and repeats it until the run takes seconds. A day builds one map,
+// and looks up half its parcels singly and half in manifests.
 import random
 import zones { AddressRange, Zone, ZoneMap }
 
