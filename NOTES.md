@@ -3,6 +3,8 @@
 ## Open questions
 - **Who is "the builder" that picks the node width and the padding?** I took it to be whoever writes this package, and not the caller who builds a tree. So neither is an option.
 - **How large is an address, and what is a zone?** SPEC.md doesn't say. An address is any Int, since postal codes of 11 digits don't fit in 32 bits. A zone is a u32.
+- **Does a program that says `must not panic` have to be able to import this?** SPEC.md doesn't ask for it, and today its release is rejected. README.md says what to write instead. Allowing it would probably take a rework of the proofs about pages.
+- **Which processors does the courier use?** I took it to be x86-64. The speed and the vector comparisons have only been measured there.
 
 ## Rules that must always hold
 1. A parcel goes to the zone of the range that covers its address, as a plain binary search would say, even at the range's first and last address.

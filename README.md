@@ -43,7 +43,7 @@ ranges.stet sorts and checks the ranges. stretches.stet cuts the whole line of a
 - **The upper levels** (tree.stet) have eight Ints to a node, and node n's children are 9n + 1 to 9n + 9.
 - **The lowest three levels** (pages.stet) are pages, whose addresses are close enough together to compare by their low 32 bits. So a node has sixteen keys, and a leaf has ten keys and its eleven zones, of 16 bits each. Larger zones are numbered, and looked up in a list.
 
-A hundred thousand ranges of 11-digit addresses take five levels and about 1.1 MB. A map that's small or thinly spread, or has over 65,535 zones, gets no pages, and its upper levels go all the way down. It has the same answers, and at that size takes up to twice as long to give them.
+A hundred thousand ranges of 11-digit addresses take five or six levels and 0.7 to 1.7 MB, by how many gaps they have and how far they're spread. A map that's small, or thinly spread as it would be over all 12-digit addresses, or that has over 65,535 zones, gets no pages, and its upper levels go all the way down. It has the same answers, and at that size takes about twice as long to give them.
 
 ## Speed
     stet build bench/day.stet -o tmp/day && tmp/day
@@ -65,15 +65,18 @@ These are claims on the three calls in zones.stet. They hold for any number of r
 - `find_all` returns what `find` would for each address, in the same order.
 - Ranges are refused exactly when one is backward or two share an address, whatever their order.
 - A refusal names the first backward range in your list. If there's none, it names two different ranges that really share an address, and no lower address is shared.
-- None of the three calls panics or runs forever, unless memory runs out. `find` doesn't allocate.
+- None of the three calls panics or runs forever, unless memory runs out.
+- `find` doesn't allocate. The compiler checks that in this package's build, but not in your program's or in JavaScript.
 
 The proofs are about the source, and don't cover the compiler that turns it into vector instructions. They assume that Stet's own libraries, such as its sorts and its Map, do what they claim. No rule depends on a check at run time. The compiler keeps a few tests of indexes and sums, which are proved never to fail.
+
+If you add this package to a project, a file there that says `must not panic` can't call it, since a release doesn't manage to prove those tests again and rejects the calls. Write `must only panic explicitly` in that file, and `claim never panics` on your own function, which does get proved.
 
 The longer steps are in proofs/. tree.stet there follows a search down the upper levels, cells.stet follows one down a page, writer.stet covers filling the pages, and labels.stet covers numbering large zones.
 
 ## What's only tested
-- **That each node takes a vector comparison.** test/vectors.py reads the machine code of `find` and `find_all`, and fails unless each kind of node is compared whole and then counted, in the code for AVX-512, AVX2 and SSE. It's skipped on processors other than x86-64.
-- **Speed, and the answers of the optimized build.** test/full_size.sh compares ten million answers with a binary search's for each layout, with and without AVX-512. It fails if they take over five seconds, or if in four tries they're never twice as fast as that search. It also runs bench/edges.stet both ways, which compares the answers for negative and extreme addresses, small maps and short lists.
+- **That each node takes a vector comparison.** test/vectors.py reads the machine code of `find` and `find_all`, and fails unless each kind of node is compared whole and then counted, in the code for AVX-512, AVX2 and SSE. It's skipped on processors other than x86-64, so nothing checks the code for arm64 or Wasm. A `--dev` build and JavaScript use no vectors.
+- **Speed, and the answers of the optimized build.** test/full_size.sh compares ten million answers with a binary search's for each layout, with and without AVX-512, so it only runs the code for SSE on a processor that has no AVX2. It fails if they take over five seconds, or if in four tries they're never twice as fast as that search. It also runs bench/edges.stet both ways, which compares the answers for negative and extreme addresses, small maps and short lists.
 - **Which maps get pages.** The answers are proved either way, so this only affects speed and memory.
 - **A refusal's wording.**
 
