@@ -1,10 +1,7 @@
 # Notes
 
 ## Open questions
-- **Who is "the builder" that picks the node width and the padding?** I took it to be whoever writes this package, and not the caller who builds a tree. So neither is an option.
-- **How large is an address, and what is a zone?** SPEC.md doesn't say. An address is any Int, since postal codes of 11 digits don't fit in 32 bits. A zone is a u32.
-- **Does a program that says `must not panic` have to be able to import this?** SPEC.md doesn't ask for it, and today its release is rejected. README.md says what to write instead. Allowing it would probably take a rework of the proofs about pages.
-- **Which processors does the courier use?** I took it to be x86-64. The speed and the vector comparisons have only been measured there.
+None.
 
 ## Rules that must always hold
 1. A parcel goes to the zone of the range that covers its address, as a plain binary search would say, even at the range's first and last address.
@@ -13,9 +10,22 @@
 4. Sound ranges are never refused, whatever order they come in.
 5. Ten million lookups among a hundred thousand ranges finish in seconds.
 6. A lookup compares the address with all of a node's keys at once, by vector instructions.
+7. After an amendment, an address that a change names has just the answer that its change calls for, and every other address keeps its answer. The old map keeps all of its answers.
+8. A map built from a listing answers every address as the listed map does.
+9. A comparison holds every address whose answer differs, and no other.
+10. With a hundred thousand ranges and as many changes, amending, listing and comparing each take under a second, refused or not, however wide the changes are.
+11. However often a map has been amended, its lookups are as fast as those of a map built from its listing.
+
+Speed and vector comparisons are only promised on x86-64.
 
 ## Other rules
 - Ranges that overlap are refused even if they have the same zone, or are exact repeats. Ranges that only touch are accepted.
-- A refusal reports one mistake: the first backward range in the list, or else the clash at the lowest address.
+- A refusal to build reports one mistake: the first backward range in the list, or else the clash at the lowest address.
 - An empty list of ranges is accepted, and then no address has a zone.
 - Zone 0 is a zone like any other, and addresses may be negative.
+- The package's author picks the node width and the padding, so neither is an option.
+- A change opens addresses that have no zone, moves those that have one (even into the zone that they're in), or withdraws them. It may cut a range anywhere, or cross many ranges and gaps.
+- All the changes in a list are judged against the old map and take effect together. They may touch, and the list may be empty.
+- If any change is faulty, the whole list is refused. The refusal gives every faulty change once, in list order, with the first reason that applies: it's backward, it shares an address with another change, it opens an address that has a zone, or it moves or withdraws and none of its addresses has a zone.
+- A backward change names no address, so it never makes another change faulty. A change that's faulty in any other way still can.
+- A listing and a comparison are in address order, and whatever touches and has the same answers comes back as one.
