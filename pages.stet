@@ -95,6 +95,29 @@ pub inline fn Pages.label_in(self, leaf_index: Int, address: Int) -> Label {
   leaf.load_le16(labels_at + 2 * count_smaller_in_leaf(leaf, i32.wrap(address)))
 }
 
+// Returns the last address of the stretch that an address in this page is in. `page_end` is the
+// page's last address. Call it from a `simd fn`.
+pub inline fn Pages.stretch_end(self, page: Int, page_end: Int, address: Int) -> Int {
+  // A stretch that's alone in its page may take in many blocks.
+  if @end_key(page * fanout * fanout, 0) == padding { return page_end }
+
+  key = i32.wrap(address)
+  leaf = @leaf_for(page, address)
+  end_key = @end_key(leaf, count_smaller_in_leaf(@leaves[leaf], key))
+
+  // A full page's last stretch has no key, and the padding may stand for more than any address.
+  min(address.saturating_add(Int(end_key) - Int(key)), page_end)
+}
+
+// Returns the key that `fill_cell` stored for this stretch, or the padding if there's none.
+fn Pages.end_key(self, leaf: Int, slot: Int) -> i32 {
+  branch = leaf / fanout
+  if slot < leaf_width { return i32.wrap(@leaves[leaf].load_le32(4 * slot)) }
+  if leaf % fanout < node_width { return @branches[branch][leaf % fanout] }
+  if branch % fanout < node_width { return @roots[branch / fanout][branch % fanout] }
+  padding
+}
+
 inline fn count_smaller_in_leaf(leaf: Leaf, key: i32) -> Int {
   claim every count in 0..=leaf_width {
     if splits_leaf(count, leaf, key) { result == count }

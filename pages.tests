@@ -2,7 +2,7 @@ const lowest = Int.min_value()
 const highest = Int.max_value()
 
 // Writes stretches with these ends and then a last one, labels them in order, and looks for each
-// one's first, middle and last address. Returns the number of pages.
+// one's first, middle and last address, and for where it ends. Returns the number of pages.
 fn expect_every_label(ends: [Int]) -> Int {
   all_ends = ends.filter(end => end < highest) + [highest]
   var writer = PageWriter.new(2 * min(all_ends.size, 50) + 2)
@@ -14,6 +14,7 @@ fn expect_every_label(ends: [Int]) -> Int {
     for address in [start, (start / 2 + end / 2).clamp(start, end), end] {
       page = page_ends.partition_point(page_end => page_end < address)
       expect pages.label_for(page, address) == i
+      expect pages.stretch_end(page, page_ends[page], address) == min(end, page_ends[page])
     }
   }
 
@@ -36,6 +37,11 @@ test "a full page is followed by another" {
 test "a page may fill up at or beside the end of a block" {
   last = last_in_block(each(-1, 0, 5)) + each(-1, 0, 1, 2)
   _ = expect_every_label(List.filled_by(page_size + 20, i => last - page_size + 1 + i))
+}
+
+test "a page may fill up in the highest block, whose last key is past the highest address" {
+  last = highest - each(0, 1, 2)
+  _ = expect_every_label(List.filled_by(page_size, i => last - (page_size - 1 - i)))
 }
 
 test "stretches may end at or beside the ends of any blocks" {

@@ -156,6 +156,14 @@ pub inline fn SearchTree.rank_each(self, keys: [Int], edit ranks: [Int]) {
   }
 }
 
+// Returns the key that has this many keys before it.
+pub fn SearchTree.key(self, rank: Int) -> Int {
+  // A rank's key is in the lowest node in which it isn't under the last child.
+  var at = @first_rank + rank
+  while at % fanout == 0 { at = at / fanout - 1 }
+  @nodes[at / fanout][at % fanout - 1]
+}
+
 inline fn SearchTree.grandchild_toward(self, key: Int) -> Int {
   claim @is_on_path(result, min_levels, key)
   claim never panics

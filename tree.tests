@@ -1,9 +1,11 @@
-// Builds a tree of the keys 0, 2, 4 and so on, and looks for each key and each gap.
+// Builds a tree of the keys 0, 2, 4 and so on, looks for each key and each gap, and reads
+// each key back.
 fn expect_every_rank(key_count: Int) {
   tree = SearchTree.new(List.filled_by(key_count, i => 2 * i))
   for i in 0..key_count {
     expect tree.rank(2 * i) == i
     expect tree.rank(2 * i + 1) == i + 1
+    expect tree.key(i) == 2 * i
   }
 
   expect tree.rank(Int.min_value()) == 0
@@ -27,6 +29,7 @@ test "a real key may equal the padding" {
   key_count = each(1, 7, 8, 9, 72, 73, 80, 81, 82)
   tree = SearchTree.new(List.filled_by(key_count, i => Int.max_value() - (key_count - 1 - i)))
   expect tree.rank(Int.max_value()) == key_count - 1
+  expect tree.key(key_count - 1) == Int.max_value()
 }
 
 test "a rank is the number of smaller keys" (keys: List<Int>, other: Int) {
