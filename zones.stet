@@ -11,6 +11,7 @@ import ./ranges as address_ranges {
   address_order, covers, is_address_order, is_clash, is_first_backward, is_sound, is_sound_below,
 }
 import ./pages { Label, NoRoom, PageWriter, Pages }
+import ./runs { add_to_listing }
 import ./stretches { Stretches, each_stretch, is_stretch, is_zone_of }
 import ./tree { SearchTree, rank_of }
 
@@ -212,5 +213,27 @@ inline fn zone_of(label: Label, zones: [Zone?]) -> Zone? {
     if label == no_zone { none } else { Zone(label) }
   } else {
     zones[label]
+  }
+}
+
+// Returns the map's table in address order. Ranges that touch and have the same zone come back as
+// one, so two maps with the same answers have the same listing.
+pub fn ZoneMap.list(self) -> List<AddressRange> {
+  var listing = List<AddressRange>(), first = Int.min_value()
+  loop {
+    last = @stretch_end(first)
+    add_to_listing(edit listing, first, last, @find(first))
+    if last == Int.max_value() { return listing }
+    first = last + 1
+  }
+}
+
+// Returns the last address of the stretch that this one is in. A map keeps no copy of its ranges,
+// which would slow its building, so its table is read a stretch at a time.
+simd fn ZoneMap.stretch_end(self, address: Int) -> Int {
+  rank = @tree.rank(address)
+  match @below {
+    :pages(pages, _) => pages.stretch_end(rank, @tree.key(rank), address)
+    :stretches(_) => @tree.key(rank)
   }
 }

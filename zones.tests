@@ -55,6 +55,23 @@ fn every_layout(ranges: [AddressRange]) -> List<ZoneMap> {
   maps
 }
 
+// The plain version of `list`.
+fn joined(sorted: [AddressRange]) -> List<AddressRange> {
+  var ranges = List<AddressRange>(), start = 0
+  for i, range in sorted {
+    if sorted.get(i + 1) is some(next)
+        and next.first - 1 == range.last
+        and next.zone == range.zone {
+      continue
+    }
+
+    ranges.push(span(sorted[start].first, range.last, range.zone))
+    start = i + 1
+  }
+
+  ranges
+}
+
 fn expect_same_as_binary_search(sorted: [AddressRange], edit rng: random.Rng) {
   var shuffled = copy sorted
   rng.shuffle(edit shuffled)
@@ -64,6 +81,7 @@ fn expect_same_as_binary_search(sorted: [AddressRange], edit rng: random.Rng) {
   for map in every_layout(shuffled) {
     expect addresses.map(address => map.find(address)) == expected
     expect map.find_all(addresses) == expected
+    expect map.list() == joined(sorted)
   }
 }
 
@@ -157,4 +175,22 @@ test "large zones get pages too, until there are more zones than labels" {
   expect (map.below is :pages(_, _)) == (count == 65_535)
   expect map.find_all(List.filled_by(count + 2, i => i - 1))
     == List.filled_by(count + 2, i => binary_search(ranges, i - 1))
+  expect map.list() == ranges
+}
+
+const table_a = [span(300, 349, 2), span(100, 199, 7), span(350, 399, 0), span(200, 249, 7)]
+
+test "a listing is in address order, and joins ranges that touch and have the same zone" {
+  for map in every_layout(table_a) {
+    expect map.list() == [span(100, 249, 7), span(300, 349, 2), span(350, 399, 0)]
+  }
+}
+
+test "a map of no ranges lists nothing" { expect every_layout([])[each(0, 1)].list().is_empty() }
+
+test "a range that the pages cut at their blocks is listed whole" {
+  first = each(lowest, lowest + 1, -(1 << 40), -(1 << 31), 0)
+  last = each((1 << 31) - 1, 1 << 31, 1 << 40, highest - 1, highest)
+  ranges = [span(first, last, each(0, u32.max_value()))]
+  expect every_layout(ranges)[each(0, 1)].list() == ranges
 }
