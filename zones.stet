@@ -11,7 +11,7 @@ import ./ranges as address_ranges {
   address_order, covers, is_address_order, is_clash, is_first_backward, is_sound, is_sound_below,
 }
 import ./pages { Label, NoRoom, PageWriter, Pages }
-import ./runs { add_to_listing }
+import ./runs { add_to_comparison, add_to_listing }
 import ./stretches { Stretches, each_stretch, is_stretch, is_zone_of }
 import ./tree { SearchTree, rank_of }
 
@@ -19,6 +19,7 @@ pub type Zone = address_ranges.Zone
 pub type AddressRange = address_ranges.AddressRange
 pub type ListedRange = address_ranges.ListedRange
 pub type Refusal = address_ranges.Refusal
+pub type Difference = runs.Difference
 
 // The number of searches that `find_all` runs together. Timing showed 64 to be slower, and 512 no
 // faster.
@@ -224,6 +225,24 @@ pub fn ZoneMap.list(self) -> List<AddressRange> {
     last = @stretch_end(first)
     add_to_listing(edit listing, first, last, @find(first))
     if last == Int.max_value() { return listing }
+    first = last + 1
+  }
+}
+
+// Returns the runs of addresses whose answers differ in the other map, in address order. Runs that
+// touch and have the same two answers come back as one.
+pub fn ZoneMap.compare(self, after: ZoneMap) -> List<Difference> {
+  var differences = List<Difference>(), first = Int.min_value()
+  loop {
+    last = min(@stretch_end(first), after.stretch_end(first))
+    add_to_comparison(edit differences, Difference {
+      first,
+      last,
+      before: @find(first),
+      after: after.find(first),
+    })
+
+    if last == Int.max_value() { return differences }
     first = last + 1
   }
 }

@@ -194,3 +194,81 @@ test "a range that the pages cut at their blocks is listed whole" {
   ranges = [span(first, last, each(0, u32.max_value()))]
   expect every_layout(ranges)[each(0, 1)].list() == ranges
 }
+
+fn run(first: Int, last: Int, before: Zone?, after: Zone?) -> Difference {
+  Difference { first, last, before, after }
+}
+
+test "maps with the same answers have no differences, however their ranges were cut" {
+  before = every_layout(table_a)[each(0, 1)]
+  expect before.compare(every_layout(before.list())[each(0, 1)]).is_empty()
+}
+
+test "runs that touch are one only if both of their answers are the same" {
+  before = ZoneMap.new([span(0, 4, 1), span(5, 9, 1), span(10, 19, 2), span(30, 39, 2)])
+  after = ZoneMap.new([span(0, 14, 3), span(15, 34, 0), span(35, 39, 2)])
+  expect before.compare(after) == [
+    run(0, 9, 1, 3),
+    run(10, 14, 2, 3),
+    run(15, 19, 2, 0),
+    run(20, 29, none, 0),
+    run(30, 34, 2, 0),
+  ]
+}
+
+test "a run may take in every address" {
+  empty = every_layout([])[each(0, 1)]
+  full = every_layout([span(lowest, highest, u32.max_value())])[each(0, 1)]
+  expect empty.compare(full) == [run(lowest, highest, none, u32.max_value())]
+  expect full.compare(empty) == [run(lowest, highest, u32.max_value(), none)]
+}
+
+// A model is the answers of a few neighboring addresses. It starts at one of these, so that it's at
+// an end of the line, or crosses 0 or the end of a block.
+const model_size = 16
+const model_starts = [lowest, -8, (1 << 31) - 8, highest - (model_size - 1)]
+
+// With so few answers, neighbors often have the same one.
+table Answer | zone: Zone? {
+  gap        | none
+  small      | 0
+  large      | u32.max_value()
+}
+
+type Model = [Answer; model_size]
+
+// Returns a range for each address that has a zone.
+fn single_addresses(start: Int, answers: [Zone?]) -> List<AddressRange> {
+  var ranges = List<AddressRange>()
+  for i, answer in answers {
+    if answer is some(zone) { ranges.push(span(start + i, start + i, zone)) }
+  }
+
+  ranges
+}
+
+// The plain version of `compare`.
+fn plain_differences(start: Int, before: [Zone?], after: [Zone?]) -> List<Difference> {
+  var differences = List<Difference>()
+  for same in List.filled_by(model_size, i => i).chunks_by(i => (before[i], after[i])) {
+    i = same[0]
+    if before[i] != after[i] {
+      differences.push(run(start + i, start + same[same.size - 1], before[i], after[i]))
+    }
+  }
+
+  differences
+}
+
+test "a comparison agrees with one of each address in turn" (was: Model, now: Model) {
+  before = was.map(answer => answer.zone)
+  after = now.map(answer => answer.zone)
+  for start in model_starts {
+    for old_map in every_layout(single_addresses(start, before)) {
+      expect old_map.list() == joined(single_addresses(start, before))
+      for new_map in every_layout(joined(single_addresses(start, after))) {
+        expect old_map.compare(new_map) == plain_differences(start, before, after)
+      }
+    }
+  }
+}
