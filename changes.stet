@@ -1,0 +1,45 @@
+// The changes that amend a map, what can be wrong with them, and the check that no address is in
+// two of them.
+import ./ranges { Zone }
+
+// A change names the addresses from `first` to `last`, both included.
+pub data Change { first: Int, last: Int, action: Action }
+
+pub type Action =
+  | open(Zone)  // Gives them all this zone. None may have a zone yet.
+  | move(Zone)  // Puts those that have a zone into this one.
+  | withdraw    // Leaves them all with no zone.
+
+// An address, and the index of another change that names it.
+pub data SharedAddress { address: Int, other_index: Int }
+
+// Returns the indexes of the changes that name any address, in order of their first addresses.
+pub fn change_order(changes: [Change]) -> List<Int> {
+  var order = List<Int>()
+  for index, change in changes {
+    if change.first <= change.last { order.push(index) }
+  }
+
+  order.sort_by_int(index => changes[index].first)
+  order
+}
+
+// Returns the lowest address that each change shares with another, or none if it shares none.
+pub fn shared_addresses(changes: [Change], order: [Int]) -> List<SharedAddress?> {
+  var found = List<SharedAddress?>.filled(changes.size, none)
+
+  // Of the changes so far, this one ends highest. If any of them reaches the next, it does.
+  var farthest: Int? = none
+  for i, index in order {
+    change = changes[index]
+    if farthest is some(earlier) and change.first <= changes[earlier].last {
+      found[index] = SharedAddress { address: change.first, other_index: earlier }
+    } else if order.get(i + 1) is some(next) and changes[next].first <= change.last {
+      found[index] = SharedAddress { address: changes[next].first, other_index: next }
+    }
+
+    if not (farthest is some(earlier) and change.last <= changes[earlier].last) { farthest = index }
+  }
+
+  found
+}
