@@ -13,6 +13,36 @@ pub type Action =
 // An address, and the index of another change that names it.
 pub data SharedAddress { address: Int, other_index: Int }
 
+pub data ZonedAddress { address: Int, zone: Zone }
+
+// A faulty change gets the first of these that applies.
+pub type Reason =
+  | backward                // It ends before it starts, and so names no address.
+  | shared(SharedAddress)   // This is the lowest address that it shares with another change.
+  | has_zone(ZonedAddress)  // It opens addresses, and this is the lowest of them that has a zone.
+  | no_zone                 // It moves or withdraws addresses, and none of them has a zone.
+
+// A faulty change, by its index in the list that the caller gave.
+pub data Fault { index: Int, reason: Reason }
+
+// It has every faulty change once, in list order.
+pub data AmendRefusal { faults: List<Fault> }
+
+Fault is Shown {
+  fn text(self) -> Text {
+    match @reason {
+      :backward => "change {@index} ends before it starts"
+      :shared(at) => "change {@index} shares address {at.address} with change {at.other_index}"
+      :has_zone(at) => "change {@index} opens address {at.address}, which is in zone {at.zone}"
+      :no_zone => "change {@index} has no address with a zone"
+    }
+  }
+}
+
+AmendRefusal is Shown {
+  fn text(self) -> Text { @faults.map(fault => "{fault}").join("\n") }
+}
+
 // Returns the indexes of the changes that name any address, in order of their first addresses.
 pub fn change_order(changes: [Change]) -> List<Int> {
   var order = List<Int>()

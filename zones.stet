@@ -5,11 +5,12 @@
 
 pub module
 
-part proofs/labels
+part amend, proofs/labels
 
 import ./ranges as address_ranges {
   address_order, covers, is_address_order, is_clash, is_first_backward, is_sound, is_sound_below,
 }
+import ./changes as map_changes { change_order, shared_addresses }
 import ./pages { Label, NoRoom, PageWriter, Pages }
 import ./runs { add_to_comparison, add_to_listing }
 import ./stretches { Stretches, each_stretch, is_stretch, is_zone_of }
@@ -20,6 +21,13 @@ pub type AddressRange = address_ranges.AddressRange
 pub type ListedRange = address_ranges.ListedRange
 pub type Refusal = address_ranges.Refusal
 pub type Difference = runs.Difference
+pub type Change = map_changes.Change
+pub type Action = map_changes.Action
+pub type AmendRefusal = map_changes.AmendRefusal
+pub type Fault = map_changes.Fault
+pub type Reason = map_changes.Reason
+pub type SharedAddress = map_changes.SharedAddress
+pub type ZonedAddress = map_changes.ZonedAddress
 
 // The number of searches that `find_all` runs together. Timing showed 64 to be slower, and 512 no
 // faster.

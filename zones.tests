@@ -272,3 +272,116 @@ test "a comparison agrees with one of each address in turn" (was: Model, now: Mo
     }
   }
 }
+
+fn opening(first: Int, last: Int, zone: Zone) -> Change {
+  Change { first, last, action: :open(zone) }
+}
+
+fn moving(first: Int, last: Int, zone: Zone) -> Change {
+  Change { first, last, action: :move(zone) }
+}
+
+fn withdrawing(first: Int, last: Int) -> Change { Change { first, last, action: :withdraw } }
+
+fn map_a() -> ZoneMap { every_layout(table_a)[each(0, 1)] }
+
+fn refusal_of(map: ZoneMap, changes: [Change]) -> AmendRefusal {
+  _ = map.amend(changes) catch refusal { return refusal }
+  panic("the changes were accepted")
+}
+
+test "an empty list of changes is accepted, and changes nothing" {
+  a = map_a()
+  expect a.amend([]).list() == a.list()
+  expect a.compare(a.amend([])).is_empty()
+}
+
+test "changes cut ranges and cross gaps, in any order, and the old map keeps its answers" {
+  var changes: List<Change> = [moving(240, 309, 5), withdrawing(150, 159), opening(400, 449, 0)]
+  changes.swap(0, each(0, 1, 2))
+  changes.swap(1, each(1, 2))
+  a = map_a()
+  b = a.amend(changes)
+  expect b.list() == [
+    span(100, 149, 7),
+    span(160, 239, 7),
+    span(240, 249, 5),
+    span(300, 309, 5),
+    span(310, 349, 2),
+    span(350, 449, 0),
+  ]
+
+  expect b.find_all([155, 275, 309, 310]) == [none, none, 5, 2]
+  expect a.find(155) == 7
+
+  differences = [
+    run(150, 159, 7, none),
+    run(240, 249, 7, 5),
+    run(300, 309, 2, 5),
+    run(400, 449, none, 0),
+  ]
+
+  expect a.compare(b) == differences
+  expect b.compare(a) == differences.map(it => run(it.first, it.last, it.after, it.before))
+}
+
+test "a move leaves gaps as they are, and may cover addresses that are in its zone already" {
+  a = map_a()
+  moved = a.amend([moving(0, 999, 2)])
+  expect moved.list() == [span(100, 249, 2), span(300, 399, 2)]
+  expect a.compare(moved) == [run(100, 249, 7, 2), run(350, 399, 0, 2)]
+  expect a.amend([moving(310, 319, 2)]).list() == a.list()
+}
+
+test "a refusal gives every faulty change once, and prints a line for each" {
+  refusal = refusal_of(map_a(), [
+    opening(250, 300, 4),
+    withdrawing(120, 110),
+    moving(100, 130, 1),
+    withdrawing(130, 140),
+    withdrawing(500, 599),
+    opening(600, 699, 3),
+  ])
+
+  expect refusal.faults == [
+    Fault { index: 0, reason: :has_zone(ZonedAddress { address: 300, zone: 2 }) },
+    Fault { index: 1, reason: :backward },
+    Fault { index: 2, reason: :shared(SharedAddress { address: 130, other_index: 3 }) },
+    Fault { index: 3, reason: :shared(SharedAddress { address: 130, other_index: 2 }) },
+    Fault { index: 4, reason: :no_zone },
+  ]
+
+  expect "{refusal}".split('\n').list() == [
+    "change 0 opens address 300, which is in zone 2",
+    "change 1 ends before it starts",
+    "change 2 shares address 130 with change 3",
+    "change 3 shares address 130 with change 2",
+    "change 4 has no address with a zone",
+  ]
+}
+
+test "sharing an address is reported before what the map has there" {
+  changes = [withdrawing(100, 399), opening(110, 119, 1), moving(260, 269, 1)]
+  expect "{refusal_of(map_a(), changes)}".lines() == [
+    "change 0 shares address 110 with change 1",
+    "change 1 shares address 110 with change 0",
+    "change 2 shares address 260 with change 0",
+  ]
+}
+
+test "changes may name every address, or just the extreme ones" {
+  zone = u32.max_value()
+  full = every_layout([])[each(0, 1)].amend([opening(lowest, highest, zone)])
+  expect full.list() == [span(lowest, highest, zone)]
+
+  cut = full.amend([withdrawing(lowest, lowest), withdrawing(0, 0), withdrawing(highest, highest)])
+  expect cut.list() == [span(lowest + 1, -1, zone), span(1, highest - 1, zone)]
+}
+
+test "a zone is found beyond a gap that the pages cut at their blocks" {
+  map = every_layout([span(0, 9, 1), span(1 << 50, 1 << 50, 2)])[each(0, 1)]
+  expect "{refusal_of(map, [opening(10, highest, 3), moving(lowest, -1, 3)])}".lines() == [
+    "change 0 opens address {1 << 50}, which is in zone 2",
+    "change 1 has no address with a zone",
+  ]
+}
