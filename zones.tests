@@ -385,3 +385,127 @@ test "a zone is found beyond a gap that the pages cut at their blocks" {
     "change 1 has no address with a zone",
   ]
 }
+
+// A change within a model. A width of 0 makes a backward one.
+data Draft { at: u8, width: u8, answer: Answer, opens: Bool }
+
+// Its addresses are counted from the model's start. Most are narrow, so that many lists are sound.
+fn Draft.change(self) -> Change {
+  at = Int(@at) % model_size
+  end = min(at + [1, 2, 3, 1, 2, 6, model_size, 0][@width % 8] - 1, model_size - 1)
+  (first, last) = if end < 0 { (1, 0) } else { (at, end) }
+  zone = @answer.zone else return withdrawing(first, last)
+  if @opens { opening(first, last, zone) } else { moving(first, last, zone) }
+}
+
+// Tries each address in turn, and returns every fault that a refusal may give for this change.
+fn plain_faults(start: Int, answers: [Zone?], changes: [Change], index: Int) -> List<Fault> {
+  Change { first, last, action } = changes[index]
+  if last < first { return [Fault { index, reason: :backward }] }
+
+  for address in first..=last {
+    var faults = List<Fault>()
+    for other_index, other in changes {
+      if other_index != index and other.first <= address <= other.last {
+        faults.push(Fault { index, reason: :shared(SharedAddress { address, other_index }) })
+      }
+    }
+
+    if not faults.is_empty() { return faults }
+  }
+
+  for address in first..=last {
+    zone = answers[address - start] else continue
+    if action is not :open(_) { return [] }
+    return [Fault { index, reason: :has_zone(ZonedAddress { address, zone }) }]
+  }
+
+  if action is :open(_) { [] } else { [Fault { index, reason: :no_zone }] }
+}
+
+fn plainly_amended(start: Int, answers: [Zone?], changes: [Change]) -> List<Zone?> {
+  var amended = copy answers
+  for change in changes {
+    for i in change.first - start..=change.last - start {
+      match change.action {
+        :open(zone) => amended[i] = zone
+        :move(zone) => if answers[i] is not none { amended[i] = zone }
+        :withdraw => amended[i] = none
+      }
+    }
+  }
+
+  amended
+}
+
+// Expects the model's refusal if any change is faulty, and returns the changes that aren't.
+fn sound_changes(map: ZoneMap, start: Int, answers: [Zone?], changes: [Change]) -> List<Change> {
+  var sound = List<Change>(), expected = List<List<Fault>>()
+  for index, change in changes {
+    allowed = plain_faults(start, answers, changes, index)
+    if allowed.is_empty() { sound.push(change) } else { expected.push(allowed) }
+  }
+
+  if not expected.is_empty() {
+    faults = refusal_of(map, changes).faults
+    expect faults.size == expected.size
+    for i, fault in faults { expect expected[i].has(fault) }
+  }
+
+  sound
+}
+
+test "amendments agree with a model of each address" (model: Model, days: List<[Draft; 4]>) {
+  start = model_starts[each(0..model_starts.size)]
+  var answers = model.map(answer => answer.zone)
+  var map = every_layout(single_addresses(start, answers))[each(0, 1)]
+  for drafts in days {
+    changes = drafts.map(draft => {
+      change = draft.change()
+      Change { ..change, first: start + change.first, last: start + change.last }
+    })
+
+    // One round of corrections is enough, so the list is accepted without its faulty changes.
+    sound = sound_changes(map, start, answers, changes)
+    amended = map.amend(sound)
+    after = plainly_amended(start, answers, sound)
+    expect amended.find_all(List.filled_by(model_size, i => start + i)) == after
+    expect amended.list() == joined(single_addresses(start, after))
+    expect map.compare(amended) == plain_differences(start, answers, after)
+    map = amended
+    answers = after
+  }
+}
+
+test "a hundred thousand ranges are amended by as many changes, or by one wide one" {
+  set_time_limit(120s)
+  starts = List.filled_by(100_000, i => 10_000_000_000 + 100 * i)
+  zones = List.filled_by(starts.size, i => Zone(i % 5000))
+  map = ZoneMap.new(List.filled_by(starts.size, i => span(starts[i], starts[i] + 49, zones[i])))
+
+  filled =
+    map.amend(List.filled_by(starts.size, i => opening(starts[i] + 50, starts[i] + 99, zones[i])))
+
+  expect filled.list()
+    == List.filled_by(starts.size, i => span(starts[i], starts[i] + 99, zones[i]))
+  expect map.compare(filled)
+    == List.filled_by(starts.size, i => run(starts[i] + 50, starts[i] + 99, none, zones[i]))
+
+  expect map.amend([withdrawing(10_000_000_025, 10_009_999_924)]).list()
+    == [span(10_000_000_000, 10_000_000_024, 0), span(10_009_999_925, 10_009_999_949, 4999)]
+}
+
+test "a map that's often amended is laid out just like one built from its listing" {
+  var map = ZoneMap.new([span(0, 99_999, 1)])
+  for day in 0..6 {
+    // The first days cut it into enough ranges for pages, and the rest put it back together.
+    zone: Zone = if day < 3 { 2 } else { 1 }
+    map = map.amend(
+      List.filled_by(2000, i => moving(50 * i + 10 * (day % 3), 50 * i + 10 * (day % 3) + 4, zone))
+    )
+    expect map.below == ZoneMap.new(map.list()).below
+    expect (map.below is :pages(_, _)) == (1 <= day <= 3)
+  }
+
+  expect map.list() == [span(0, 99_999, 1)]
+}
