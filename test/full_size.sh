@@ -13,3 +13,4 @@ check() {
 mkdir -p tmp
 check bench/edges.stet tmp/edges
 check bench/main.stet tmp/bench
+check bench/amend.stet tmp/amend
