@@ -98,6 +98,16 @@ pub inline fn Pages.label_in(self, leaf_index: Int, address: Int) -> Label {
 // Returns the last address of the stretch that an address in this page is in. `page_end` is the
 // page's last address. Call it from a `simd fn`.
 pub inline fn Pages.stretch_end(self, page: Int, page_end: Int, address: Int) -> Int {
+  proved require 0 <= page < @count() and address <= page_end
+  claim address <= result <= page_end
+  claim every other: Int {
+    if address <= other <= result { @label_at(page, other) == @label_at(page, address) }
+  }
+
+  claim never panics
+
+  proof nodes_lead_to_cell(@cells(), page, address)
+
   // A stretch that's alone in its page may take in many blocks.
   if @end_key(page * fanout * fanout, 0) == padding { return page_end }
 
@@ -105,12 +115,25 @@ pub inline fn Pages.stretch_end(self, page: Int, page_end: Int, address: Int) ->
   leaf = @leaf_for(page, address)
   end_key = @end_key(leaf, count_smaller_in_leaf(@leaves[leaf], key))
 
+  prove end_key == @cells().key(@cells().find(page, address)) and key == key_of(address)
+  prove every other: Int {
+    if address <= other <= address + end_key - key {
+      @cells().find(page, other) == @cells().find(page, address)
+    }
+  } by {
+    prove key_of(other) == key + other - address
+  }
+
   // A full page's last stretch has no key, and the padding may stand for more than any address.
   min(address.saturating_add(Int(end_key) - Int(key)), page_end)
 }
 
 // Returns the key that `fill_cell` stored for this stretch, or the padding if there's none.
 fn Pages.end_key(self, leaf: Int, slot: Int) -> i32 {
+  proved require 0 <= leaf < @leaves.size and 0 <= slot < leaf_size
+  claim result == @cells().key(leaf * leaf_size + slot)
+  claim never panics
+
   branch = leaf / fanout
   if slot < leaf_width { return i32.wrap(@leaves[leaf].load_le32(4 * slot)) }
   if leaf % fanout < node_width { return @branches[branch][leaf % fanout] }

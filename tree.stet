@@ -158,9 +158,24 @@ pub inline fn SearchTree.rank_each(self, keys: [Int], edit ranks: [Int]) {
 
 // Returns the key that has this many keys before it.
 pub fn SearchTree.key(self, rank: Int) -> Int {
+  proved require 0 <= rank < @keys.size
+  claim result == @keys[rank]
+  claim never panics
+  claim terminates
+
   // A rank's key is in the lowest node in which it isn't under the last child.
   var at = @first_rank + rank
-  while at % fanout == 0 { at = at / fanout - 1 }
+  spec var level = @levels
+  while at % fanout == 0 {
+    invariant @ends_with_rank(at, level, rank)
+    decreases level
+
+    proof parent_ends_with_rank(self, at, level, rank)
+    at = at / fanout - 1
+    spec level -= 1
+  }
+
+  proof parent_has_key(self, at, level, rank)
   @nodes[at / fanout][at % fanout - 1]
 }
 

@@ -12,7 +12,7 @@ import ./ranges as address_ranges {
 }
 import ./changes as map_changes { change_order, shared_addresses }
 import ./pages { Label, NoRoom, PageWriter, Pages }
-import ./runs { add_to_comparison, add_to_listing }
+import ./runs { add_to_comparison, add_to_listing, has_address, is_comparison, is_listing, zone_in }
 import ./stretches { Stretches, each_stretch, is_stretch, is_zone_of }
 import ./tree { SearchTree, rank_of }
 
@@ -228,8 +228,20 @@ inline fn zone_of(label: Label, zones: [Zone?]) -> Zone? {
 // Returns the map's table in address order. Ranges that touch and have the same zone come back as
 // one, so two maps with the same answers have the same listing.
 pub fn ZoneMap.list(self) -> List<AddressRange> {
+  claim is_listing(result)
+  claim every address: Int { is_zone_of(@find(address), address, result) }
+  claim never panics
+  claim terminates
+
   var listing = List<AddressRange>(), first = Int.min_value()
   loop {
+    invariant is_listing(listing) and every range in listing { range.last < first }
+    invariant every address: Int {
+      zone_in(listing, address) == if address < first { @zone_at(address) } else { none }
+    }
+
+    decreases Int.max_value() - first
+
     last = @stretch_end(first)
     add_to_listing(edit listing, first, last, @find(first))
     if last == Int.max_value() { return listing }
@@ -240,8 +252,44 @@ pub fn ZoneMap.list(self) -> List<AddressRange> {
 // Returns the runs of addresses whose answers differ in the other map, in address order. Runs that
 // touch and have the same two answers come back as one.
 pub fn ZoneMap.compare(self, after: ZoneMap) -> List<Difference> {
+  claim is_comparison(result)
+
+  // Each run has the right two answers for all of its addresses.
+  claim every run in result {
+    every address: Int {
+      if run.holds(address) {
+        @find(address) == run.before and after.find(address) == run.after
+      }
+    }
+  }
+
+  // It holds every address whose answer differs, and no other.
+  claim every address: Int {
+    (@find(address) != after.find(address)) == any run in result { run.holds(address) }
+  }
+
+  claim never panics
+  claim terminates
+
   var differences = List<Difference>(), first = Int.min_value()
   loop {
+    invariant is_comparison(differences) and every run in differences { run.last < first }
+    invariant every run in differences {
+      every address: Int {
+        if run.holds(address) {
+          @zone_at(address) == run.before and after.zone_at(address) == run.after
+        }
+      }
+    }
+
+    invariant every address: Int {
+      if address < first and @zone_at(address) != after.zone_at(address) {
+        has_address(differences, address)
+      }
+    }
+
+    decreases Int.max_value() - first
+
     last = min(@stretch_end(first), after.stretch_end(first))
     add_to_comparison(edit differences, Difference {
       first,
@@ -258,6 +306,14 @@ pub fn ZoneMap.compare(self, after: ZoneMap) -> List<Difference> {
 // Returns the last address of the stretch that this one is in. A map keeps no copy of its ranges,
 // which would slow its building, so its table is read a stretch at a time.
 simd fn ZoneMap.stretch_end(self, address: Int) -> Int {
+  claim address <= result
+  claim every other: Int {
+    if address <= other <= result { @zone_at(other) == @zone_at(address) }
+  }
+
+  claim never panics
+  claim terminates
+
   rank = @tree.rank(address)
   match @below {
     :pages(pages, _) => pages.stretch_end(rank, @tree.key(rank), address)

@@ -136,3 +136,27 @@ proof fn child_is_on_path(tree: SearchTree, at: Int, level: Int, key: Int) {
     fanout_to(tree.levels - level - 1),
   )
 }
+
+// This node is in this level, which isn't the root's, and this is the last rank under it.
+spec fn SearchTree.ends_with_rank(self, at: Int, level: Int, rank: Int) -> Bool {
+  1 <= level <= @levels
+    and level_start(level) <= at < level_start(level + 1)
+    and (at - level_start(level) + 1) * fanout_to(@levels - level) == rank + 1
+}
+
+proof fn parent_ends_with_rank(tree: SearchTree, at: Int, level: Int, rank: Int) {
+  require tree.ends_with_rank(at, level, rank), rank < tree.keys.size, at % fanout == 0
+  claim tree.ends_with_rank(at / fanout - 1, level - 1, rank)
+}
+
+proof fn parent_has_key(tree: SearchTree, at: Int, level: Int, rank: Int) {
+  require tree.ends_with_rank(at, level, rank), 0 <= rank < tree.keys.size, at % fanout != 0
+  claim 0 <= at and at / fanout < tree.nodes.size
+  claim tree.nodes[at / fanout][at % fanout - 1] == tree.keys[rank]
+
+  is_in_level(at / fanout, level - 1)
+  if level < tree.levels { powers_grow(level, tree.levels - 1) }
+  prove at / fanout < tree.nodes.size
+  prove start_of(at / fanout, tree.levels) + (at % fanout) * fanout_to(tree.levels - level)
+    == rank + 1
+}
