@@ -45,8 +45,20 @@ AmendRefusal is Shown {
 
 // Returns the indexes of the changes that name any address, in order of their first addresses.
 pub fn change_order(changes: [Change]) -> List<Int> {
+  claim is_change_order(result, changes)
+  claim never panics
+
   var order = List<Int>()
   for index, change in changes {
+    invariant every each in order {
+      0 <= each < index and changes[each].first <= changes[each].last
+    }
+
+    invariant every each in 0..index { changes[each].last < changes[each].first or order.has(each) }
+    invariant every j in 0..order.size {
+      every i in 0..j { order[i] < order[j] }
+    }
+
     if change.first <= change.last { order.push(index) }
   }
 
@@ -56,11 +68,25 @@ pub fn change_order(changes: [Change]) -> List<Int> {
 
 // Returns the lowest address that each change shares with another, or none if it shares none.
 pub fn shared_addresses(changes: [Change], order: [Int]) -> List<SharedAddress?> {
+  proved require is_change_order(order, changes)
+  claim result.size == changes.size
+  claim every index in order { is_sharing_of(result[index], index, changes) }
+  claim never panics
+
   var found = List<SharedAddress?>.filled(changes.size, none)
 
   // Of the changes so far, this one ends highest. If any of them reaches the next, it does.
   var farthest: Int? = none
   for i, index in order {
+    invariant found.size == changes.size
+    invariant every j in 0..i { is_sharing_of(found[order[j]], order[j], changes) }
+    invariant every j in i..order.size { found[order[j]] is none }
+    invariant (farthest is none) == (i == 0)
+    invariant if farthest is some(earlier) {
+      (any j in 0..i { order[j] == earlier })
+        and every j in 0..i { changes[order[j]].last <= changes[earlier].last }
+    }
+
     change = changes[index]
     if farthest is some(earlier) and change.first <= changes[earlier].last {
       found[index] = SharedAddress { address: change.first, other_index: earlier }
@@ -68,8 +94,49 @@ pub fn shared_addresses(changes: [Change], order: [Int]) -> List<SharedAddress?>
       found[index] = SharedAddress { address: changes[next].first, other_index: next }
     }
 
+    prove is_sharing_of(found[index], index, changes)
     if not (farthest is some(earlier) and change.last <= changes[earlier].last) { farthest = index }
   }
 
   found
+}
+
+pub spec fn Change.names(self, address: Int) -> Bool { @first <= address <= @last }
+
+// It has the index of each change that isn't backward once, and their first addresses never fall.
+pub spec fn is_change_order(order: [Int], changes: [Change]) -> Bool {
+  (every index in order {
+    0 <= index < changes.size and changes[index].first <= changes[index].last
+  })
+    and (every index, change in changes { change.last < change.first or order.has(index) })
+    and every j in 0..order.size {
+      every i in 0..j {
+        order[i] != order[j] and changes[order[i]].first <= changes[order[j]].first
+      }
+    }
+}
+
+// It's the lowest address that this change shares with another, or none if it shares none.
+pub spec fn is_sharing_of(sharing: SharedAddress?, index: Int, changes: [Change]) -> Bool {
+  0 <= index < changes.size and match sharing {
+    some(at) => {
+      0 <= at.other_index < changes.size
+        and at.other_index != index
+        and changes[index].names(at.address)
+        and changes[at.other_index].names(at.address)
+        and is_alone_below(at.address, index, changes)
+    }
+    none => is_alone_below(changes[index].last + 1, index, changes)
+  }
+}
+
+// No other change names an address of this one that's below `limit`.
+pub spec fn is_alone_below(limit: Int, index: Int, changes: [Change]) -> Bool {
+  0 <= index < changes.size and every other_index, other in changes {
+    every address: Int {
+      if other_index != index and other.names(address) and changes[index].names(address) {
+        limit <= address
+      }
+    }
+  }
 }

@@ -92,3 +92,33 @@ pub spec fn has_address(runs: [Difference], address: Int) -> Bool {
   top = runs.last() else return false
   top.holds(address) or has_address(runs[..runs.size - 1], address)
 }
+
+// Two listings that give the same answers end with the same range, and so on down.
+pub proof fn listings_are_unique(a: [AddressRange], b: [AddressRange]) {
+  require is_listing(a), is_listing(b)
+  require every address: Int { zone_in(a, address) == zone_in(b, address) }
+  decreases a.size
+  claim a == b
+
+  if a.last() is some(top) { prove zone_in(a, top.last) == top.zone }
+  if b.last() is some(top) { prove zone_in(b, top.last) == top.zone }
+  if a.last() is some(x) and b.last() is some(y) {
+    prove x.last == y.last and x.zone == y.zone
+    if x.first < y.first {
+      prove zone_in(a, y.first - 1) == x.zone and zone_in(b, y.first - 1) != y.zone
+    }
+
+    if y.first < x.first {
+      prove zone_in(b, x.first - 1) == y.zone and zone_in(a, x.first - 1) != x.zone
+    }
+
+    prove x == y
+    prove every address: Int {
+      zone_in(a[..a.size - 1], address) == zone_in(b[..b.size - 1], address)
+    } by {
+      prove zone_in(a, address) == zone_in(b, address)
+    }
+
+    listings_are_unique(a[..a.size - 1], b[..b.size - 1])
+  }
+}

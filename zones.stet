@@ -10,9 +10,12 @@ part amend, proofs/labels
 import ./ranges as address_ranges {
   address_order, covers, is_address_order, is_clash, is_first_backward, is_sound, is_sound_below,
 }
-import ./changes as map_changes { change_order, shared_addresses }
+import ./changes as map_changes { change_order, is_change_order, is_sharing_of, shared_addresses }
 import ./pages { Label, NoRoom, PageWriter, Pages }
-import ./runs { add_to_comparison, add_to_listing, has_address, is_comparison, is_listing, zone_in }
+import ./runs {
+  add_to_comparison, add_to_listing, has_address, is_comparison, is_listing, listings_are_unique,
+  zone_in,
+}
 import ./stretches { Stretches, each_stretch, is_stretch, is_zone_of }
 import ./tree { SearchTree, rank_of }
 
@@ -247,6 +250,19 @@ pub fn ZoneMap.list(self) -> List<AddressRange> {
     if last == Int.max_value() { return listing }
     first = last + 1
   }
+}
+
+// A listing is never refused, and the map that's built from it answers as the listed map does.
+pub proof fn listing_builds_same_map(map: ZoneMap, address: Int) {
+  require Int.min_value() <= address <= Int.max_value()
+  claim ZoneMap.new(map.list()).find(address) == map.find(address)
+}
+
+pub proof fn same_answers_list_alike(a: ZoneMap, b: ZoneMap) {
+  require every address: Int { a.find(address) == b.find(address) }
+  claim a.list() == b.list()
+
+  listings_are_unique(a.list(), b.list())
 }
 
 // Returns the runs of addresses whose answers differ in the other map, in address order. Runs that
