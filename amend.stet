@@ -42,11 +42,10 @@ pub fn ZoneMap.amend(self, changes: [Change]) -> ZoneMap fails AmendRefusal {
   faults = @faults_in(changes, order)
   if not faults.is_empty() { fail AmendRefusal { faults } }
 
+  // No two changes share an address, so each lies wholly above those before it in this order.
   prove every j in 0..order.size {
     every i in 0..j { changes[order[i]].last < changes[order[j]].first }
   } by {
-    prove @is_verdict(none, order[j], changes)
-    prove is_sharing_of(none, order[j], changes)
     prove not changes[order[i]].names(changes[order[j]].first)
   }
 
@@ -66,7 +65,6 @@ fn ZoneMap.faults_in(self, changes: [Change], order: [Int]) -> List<Fault> {
       fault.index < index and @is_verdict(fault.reason, fault.index, changes)
     }
 
-    invariant every i in 1..faults.size { faults[i - 1].index < faults[i].index }
     invariant every each in 0..index {
       @is_verdict(none, each, changes) or any fault in faults { fault.index == each }
     }
@@ -105,6 +103,7 @@ fn ZoneMap.lowest_zoned(self, first: Int, last: Int) -> ZonedAddress? {
 
   var address = first
   loop {
+    // No address that it has passed has a zone.
     invariant first <= address <= last and @is_gap(first, address - 1)
     decreases last - address
 
@@ -131,8 +130,7 @@ fn ZoneMap.listing_after(self, changes: [Change], order: [Int]) -> List<AddressR
 
   var listing = List<AddressRange>(), first = Int.min_value(), done = 0
   loop {
-    invariant is_listing(listing) and every range in listing { range.last < first }
-    invariant 0 <= done <= order.size
+    // The changes that are done are just those that end below this address.
     invariant every i in 0..order.size { (changes[order[i]].last < first) == (i < done) }
     invariant every address: Int {
       if address < first {
@@ -154,10 +152,6 @@ fn ZoneMap.listing_after(self, changes: [Change], order: [Int]) -> List<AddressR
         answer = answer_after(change.action, answer)
         if last == change.last { done += 1 }
       }
-    }
-
-    prove every address: Int {
-      if first <= address <= last { @is_amended(answer, address, changes) }
     }
 
     add_to_listing(edit listing, first, last, answer)

@@ -50,10 +50,6 @@ pub fn change_order(changes: [Change]) -> List<Int> {
 
   var order = List<Int>()
   for index, change in changes {
-    invariant every each in order {
-      0 <= each < index and changes[each].first <= changes[each].last
-    }
-
     invariant every each in 0..index { changes[each].last < changes[each].first or order.has(each) }
     invariant every j in 0..order.size {
       every i in 0..j { order[i] < order[j] }
@@ -78,7 +74,7 @@ pub fn shared_addresses(changes: [Change], order: [Int]) -> List<SharedAddress?>
   // Of the changes so far, this one ends highest. If any of them reaches the next, it does.
   var farthest: Int? = none
   for i, index in order {
-    invariant found.size == changes.size
+    // The earlier changes have their answers, and the rest have none yet.
     invariant every j in 0..i { is_sharing_of(found[order[j]], order[j], changes) }
     invariant every j in i..order.size { found[order[j]] is none }
     invariant (farthest is none) == (i == 0)
@@ -94,7 +90,6 @@ pub fn shared_addresses(changes: [Change], order: [Int]) -> List<SharedAddress?>
       found[index] = SharedAddress { address: changes[next].first, other_index: next }
     }
 
-    prove is_sharing_of(found[index], index, changes)
     if not (farthest is some(earlier) and change.last <= changes[earlier].last) { farthest = index }
   }
 

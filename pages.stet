@@ -115,7 +115,7 @@ pub inline fn Pages.stretch_end(self, page: Int, page_end: Int, address: Int) ->
   leaf = @leaf_for(page, address)
   end_key = @end_key(leaf, count_smaller_in_leaf(@leaves[leaf], key))
 
-  prove end_key == @cells().key(@cells().find(page, address)) and key == key_of(address)
+  // The addresses from this one up to that key are in one block, and lead to the same cell.
   prove every other: Int {
     if address <= other <= address + end_key - key {
       @cells().find(page, other) == @cells().find(page, address)

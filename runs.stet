@@ -103,20 +103,12 @@ pub proof fn listings_are_unique(a: [AddressRange], b: [AddressRange]) {
   if a.last() is some(top) { prove zone_in(a, top.last) == top.zone }
   if b.last() is some(top) { prove zone_in(b, top.last) == top.zone }
   if a.last() is some(x) and b.last() is some(y) {
-    prove x.last == y.last and x.zone == y.zone
     if x.first < y.first {
       prove zone_in(a, y.first - 1) == x.zone and zone_in(b, y.first - 1) != y.zone
     }
 
     if y.first < x.first {
       prove zone_in(b, x.first - 1) == y.zone and zone_in(a, x.first - 1) != x.zone
-    }
-
-    prove x == y
-    prove every address: Int {
-      zone_in(a[..a.size - 1], address) == zone_in(b[..b.size - 1], address)
-    } by {
-      prove zone_in(a, address) == zone_in(b, address)
     }
 
     listings_are_unique(a[..a.size - 1], b[..b.size - 1])

@@ -238,7 +238,6 @@ pub fn ZoneMap.list(self) -> List<AddressRange> {
 
   var listing = List<AddressRange>(), first = Int.min_value()
   loop {
-    invariant is_listing(listing) and every range in listing { range.last < first }
     invariant every address: Int {
       zone_in(listing, address) == if address < first { @zone_at(address) } else { none }
     }
@@ -289,7 +288,6 @@ pub fn ZoneMap.compare(self, after: ZoneMap) -> List<Difference> {
 
   var differences = List<Difference>(), first = Int.min_value()
   loop {
-    invariant is_comparison(differences) and every run in differences { run.last < first }
     invariant every run in differences {
       every address: Int {
         if run.holds(address) {

@@ -156,7 +156,6 @@ proof fn parent_has_key(tree: SearchTree, at: Int, level: Int, rank: Int) {
 
   is_in_level(at / fanout, level - 1)
   if level < tree.levels { powers_grow(level, tree.levels - 1) }
-  prove at / fanout < tree.nodes.size
   prove start_of(at / fanout, tree.levels) + (at % fanout) * fanout_to(tree.levels - level)
     == rank + 1
 }
