@@ -1,5 +1,6 @@
-// A program that uses the package. It sorts a few parcels, and then tries a table with a mistake.
-import zones { AddressRange, Zone, ZoneMap }
+// A program that uses the package. It sorts a few parcels, tries a table with a mistake, and then
+// amends its map.
+import zones { AddressRange, Change, Zone, ZoneMap }
 
 const ranges: List<AddressRange> = [
   AddressRange { first: 20_000, last: 24_999, zone: 3 },
@@ -23,4 +24,32 @@ fn main() {
 
   mistake = AddressRange { first: 17_000, last: 19_999, zone: 4 }
   _ = ZoneMap.new(ranges + [mistake]) catch refusal { Console.print("refused: {refusal}") }
+
+  print_amendment(map)
+}
+
+fn zone_name(answer: Zone?) -> Text {
+  if answer is some(zone) { "zone {zone}" } else { "no zone" }
+}
+
+fn print_amendment(map: ZoneMap) {
+  changes = [
+    Change { first: 14_000, last: 15_999, action: :move(2) },
+    Change { first: 17_500, last: 19_999, action: :open(3) },
+    Change { first: 24_000, last: 24_999, action: :withdraw },
+  ]
+
+  amended = map.amend(changes)
+  for range in amended.list() {
+    Console.print("{range.first} to {range.last} is in zone {range.zone}")
+  }
+
+  for run in map.compare(amended) {
+    Console.print(
+      "{run.first} to {run.last} went from {zone_name(run.before)} to {zone_name(run.after)}"
+    )
+  }
+
+  // The same changes are faulty the second time.
+  _ = amended.amend(changes) catch refusal { Console.print("{refusal}") }
 }

@@ -1,6 +1,6 @@
 import system { FakeLog, FakeStdout }
 
-test "the demo sorts its parcels, and names the clash" {
+test "the demo sorts its parcels, names the clash, and amends its map" {
   var stdout = FakeStdout.new()
   code = with Console = edit stdout, Log = FakeLog.new() { main() }
   expect code == 0
@@ -10,5 +10,13 @@ test "the demo sorts its parcels, and names the clash" {
     "18000 has no zone",
     "24999 goes to zone 3",
     "refused: range 2 (15000 to 17499, zone 2) and range 3 (17000 to 19999, zone 4) both cover address 17000",
+    "10000 to 13999 is in zone 1",
+    "14000 to 17499 is in zone 2",
+    "17500 to 23999 is in zone 3",
+    "14000 to 14999 went from zone 1 to zone 2",
+    "17500 to 19999 went from no zone to zone 3",
+    "24000 to 24999 went from zone 3 to no zone",
+    "change 1 opens address 17500, which is in zone 3",
+    "change 2 has no address with a zone",
   ]
 }
