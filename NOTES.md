@@ -24,8 +24,4 @@ Speed and vector comparisons are only promised on x86-64.
 - An empty list of ranges is accepted, and then no address has a zone.
 - Zone 0 is a zone like any other, and addresses may be negative.
 - The package's author picks the node width and the padding, so neither is an option.
-- A change opens addresses that have no zone, moves those that have one (even into the zone that they're in), or withdraws them. It may cut a range anywhere, or cross many ranges and gaps.
-- All the changes in a list are judged against the old map and take effect together. They may touch, and the list may be empty.
-- If any change is faulty, the whole list is refused. The refusal gives every faulty change once, in list order, with the first reason that applies: it's backward, it shares an address with another change, it opens an address that has a zone, or it moves or withdraws and none of its addresses has a zone.
 - A backward change names no address, so it never makes another change faulty. A change that's faulty in any other way still can.
-- A listing and a comparison are in address order, and whatever touches and has the same answers comes back as one.

@@ -1,5 +1,5 @@
 # zones
-A Stet package that finds a parcel's delivery zone among a courier's address ranges. It builds a read-only search tree in a flat array, and compares an address with all of a node's keys at once, by vector instructions.
+A Stet package that finds a parcel's delivery zone among a courier's address ranges. It builds a read-only search tree in a flat array, and compares an address with all of a node's keys at once, by vector instructions. A map can also be amended, listed and compared with another.
 
 ## Using it
 Add this folder to your project with `stet add DIR courier/zones`.
@@ -26,6 +26,9 @@ fn main() {
 | `ZoneMap.new(ranges)` | Builds the map from ranges in any order, or fails with a `Refusal`. |
 | `map.find(address)` | Returns the address's zone, or none if no range covers it. It doesn't allocate. |
 | `map.find_all(addresses)` | Returns the same for each address, in order. On a long list it's about twice as fast. |
+| `map.amend(changes)` | Returns a new map with the changes, or fails with an `AmendRefusal`. The old map keeps its answers. |
+| `map.list()` | Returns the map's table in address order, as ranges that `ZoneMap.new` takes. |
+| `map.compare(after)` | Returns each run of addresses whose answer differs in the other map, in address order. |
 
 An address is any Int, a zone is a u32, and a range includes both `first` and `last`.
 
@@ -33,7 +36,62 @@ A `Refusal` is `:overlap(lower, upper)` if two ranges share an address, or `:bac
 
     range 2 (15000 to 17499, zone 2) and range 3 (17000 to 19999, zone 4) both cover address 17000
 
-demo/main.stet shows all three calls, and catches a refusal.
+### Amending, listing and comparing
+```stet
+import courier/zones { AddressRange, Change, ZoneMap }
+
+fn main() {
+  map = ZoneMap.new([
+    AddressRange { first: 100, last: 249, zone: 7 },
+    AddressRange { first: 300, last: 349, zone: 2 },
+  ])
+
+  amended = map.amend([
+    Change { first: 240, last: 309, action: :move(5) },
+    Change { first: 150, last: 159, action: :withdraw },
+    Change { first: 350, last: 399, action: :open(2) },
+  ]) catch refusal {
+    Console.print("{refusal}")
+    return
+  }
+
+  // 100 to 149 and 160 to 239 are in zone 7, 240 to 249 and 300 to 309 in 5, and 310 to 399 in 2.
+  for range in amended.list() {
+    Console.print("{range.first} to {range.last} is in zone {range.zone}")
+  }
+
+  // 150 to 159 went from 7 to none, 240 to 249 from 7 to 5, 300 to 309 from 2 to 5, and 350 to 399
+  // from none to 2.
+  for run in map.compare(amended) {
+    if run.before is not none { Console.print("sort {run.first} to {run.last} again") }
+  }
+}
+```
+
+A `Change` names the addresses from `first` to `last`, both included. It may cut a range anywhere, or cross many ranges and gaps.
+
+| Its `action` | What it does |
+|-|-|
+| `:open(zone)` | Gives them all this zone. None may have a zone yet. |
+| `:move(zone)` | Puts those that have a zone into this one, even if they're in it already. The others still have none. |
+| `:withdraw` | Leaves them all with no zone. |
+
+All the changes are judged against the old map and take effect together, so their order doesn't affect the new map. They may touch, and the list may be empty.
+
+If any change is faulty, the whole list is refused. The refusal's `faults` has every faulty change once, in list order. A `Fault` has the change's `index`, counted from 0, and the first `reason` of these that applies:
+
+| Its `reason` | What's wrong | It prints like this |
+|-|-|-|
+| `:backward` | It ends before it starts, and so names no address. | change 1 ends before it starts |
+| `:shared(at)` | It shares an address with another change, even an identical one. `at.address` is the lowest, and `at.other_index` is one other change that names it. | change 2 shares address 130 with change 3 |
+| `:has_zone(at)` | It opens an address that has a zone. `at.address` is the lowest, and `at.zone` is its zone. | change 0 opens address 300, which is in zone 2 |
+| `:no_zone` | It moves or withdraws, and none of its addresses has a zone. | change 4 has no address with a zone |
+
+The refusal prints as one line for each fault. Stet's log escapes line breaks, as it does for a failure that `main` doesn't catch, so log each fault by itself.
+
+In a listing, ranges that touch and have the same zone come back as one. A comparison is a list of `Difference`, each with its `first` and `last` address and its answers `before` and `after`, either of which may be none. Runs that touch and have the same two answers come back as one.
+
+demo/main.stet shows all six calls, and catches both kinds of refusal.
 
     stet build demo/main.stet -o tmp/demo && tmp/demo
 
@@ -44,6 +102,8 @@ ranges.stet sorts and checks the ranges. stretches.stet cuts the whole line of a
 - **The lowest three levels** (pages.stet) are pages, whose addresses are close enough together to compare by their low 32 bits. So a node has sixteen keys, and a leaf has ten keys and its eleven zones, of 16 bits each. Larger zones are numbered, and looked up in a list.
 
 A hundred thousand ranges of 11-digit addresses take five or six levels and 0.7 to 1.7 MB, by how many gaps they have and how far they're spread. A map that's small, or thinly spread as it would be over all 12-digit addresses, or that has over 65,535 zones, gets no pages, and its upper levels go all the way down. It has the same answers, and at that size takes about twice as long to give them.
+
+A map keeps no copy of its ranges. Listing, comparing and amending read it back from the tree and the pages, a stretch at a time, and runs.stet joins the stretches. changes.stet sorts the changes to find those that share an address, and amend.stet builds the new map from its listing. So however often a map has been amended, it's laid out just like one built from its listing, and even one change costs a whole rebuild.
 
 ## Speed
     stet build bench/day.stet -o tmp/day && tmp/day
@@ -58,26 +118,34 @@ That times a depot's day: one map of a hundred thousand ranges, and ten million 
 
 bench/main.stet times both calls beside a plain binary search, which takes five to seven times as long as `find` on a map with pages. The package starts no threads. They made `find_all` a little faster, and the whole day slower.
 
+bench/amend.stet times the other jobs, with a hundred thousand ranges and as many changes. Listing takes about 15 ms, comparing 15 to 25 ms, and amending 15 to 55 ms, refused or not.
+
 ## What's proved
-These are claims on the three calls in zones.stet. They hold for any number of ranges and for every address, with or without pages, and with zones of any size.
+These are claims on the calls in zones.stet and amend.stet. They hold for any number of ranges and for every address, with or without pages, and with zones of any size.
 
 - Every address of a range goes to that range's zone, and an address that no range covers has none. So `find` answers just as a binary search would.
 - `find_all` returns what `find` would for each address, in the same order.
 - Ranges are refused exactly when one is backward or two share an address, whatever their order.
 - A refusal names the first backward range in your list. If there's none, it names two different ranges that really share an address, and no lower address is shared.
-- None of the three calls panics or runs forever, unless memory runs out.
+- After an amendment, an address that a change names has just the answer that its change calls for, and every other address keeps its answer.
+- Changes are refused exactly when one is faulty. The refusal has every faulty change once and no other, in list order, with the first reason that applies and the address, zone or other change that the table above gives.
+- A listing is never refused, and a map built from it answers every address as the listed map does. It's in address order, no two of its ranges touch and have the same zone, and two maps with the same answers have the same listing.
+- A comparison holds every address whose answer differs, and no other, with the right answers before and after. It's in address order, and no two of its runs overlap, or touch and have the same two answers.
+- None of the six calls panics or runs forever, unless memory runs out.
 - `find` doesn't allocate. The compiler checks that in this package's build, but not in your program's or in JavaScript.
 
 The proofs are about the source, and don't cover the compiler that turns it into vector instructions. They assume that Stet's own libraries, such as its sorts and its Map, do what they claim. No rule depends on a check at run time. The compiler keeps a few tests of indexes and sums, which are proved never to fail.
 
 If you add this package to a project, a file there that says `must not panic` can't call it, since a release doesn't manage to prove those tests again and rejects the calls. Write `must only panic explicitly` in that file, and `claim never panics` on your own function, which does get proved.
 
-The longer steps are in proofs/. tree.stet there follows a search down the upper levels, cells.stet follows one down a page, writer.stet covers filling the pages, and labels.stet covers numbering large zones.
+The longer steps are in proofs/. tree.stet there follows a search down the upper levels and a key's reading back, cells.stet follows one down a page, writer.stet covers filling the pages, and labels.stet covers numbering large zones.
 
 ## What's only tested
 - **That each node takes a vector comparison.** test/vectors.py reads the machine code of `find` and `find_all`, and fails unless each kind of node is compared whole and then counted, in the code for AVX-512, AVX2 and SSE. It's skipped on processors other than x86-64, so nothing checks the code for arm64 or Wasm. A `--dev` build and JavaScript use no vectors.
 - **Speed, and the answers of the optimized build.** test/full_size.sh compares ten million answers with a binary search's for each layout, with and without AVX-512, so it only runs the code for SSE on a processor that has no AVX2. It fails if they take over five seconds, or if in four tries they're never twice as fast as that search. It also runs bench/edges.stet both ways, which compares the answers for negative and extreme addresses, small maps and short lists.
+- **That amending, listing and comparing each take under a second.** test/full_size.sh runs bench/amend.stet, for five shapes of map, with narrow, wide and refused changes.
+- **That an amended map's lookups are as fast as a new one's.** A test checks that its pages or stretches are those of a map built from its listing. The lookups aren't timed again.
 - **Which maps get pages.** The answers are proved either way, so this only affects speed and memory.
 - **A refusal's wording.**
 
-The tests also check the proved rules by other means. They compare answers with a plain binary search at and beside each range's ends, with and without pages, for every count of ranges up to 150, for 100,000, and for generated ranges. They compare generated refusals with a search of every address.
+The tests also check the proved rules by other means. They compare answers with a plain binary search at and beside each range's ends, with and without pages, for every count of ranges up to 150, for 100,000, and for generated ranges. They compare generated refusals with a search of every address. They compare generated amendments, listings and comparisons with a model that holds each address's answer.

@@ -317,8 +317,8 @@ pub fn ZoneMap.compare(self, after: ZoneMap) -> List<Difference> {
   }
 }
 
-// Returns the last address of the stretch that this one is in. A map keeps no copy of its ranges,
-// which would slow its building, so its table is read a stretch at a time.
+// Returns the last address of the stretch that this one is in, or of its page if that comes first.
+// A map keeps no copy of its ranges, which would slow its building, so it's read by this.
 simd fn ZoneMap.stretch_end(self, address: Int) -> Int {
   claim address <= result
   claim every other: Int {
