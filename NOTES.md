@@ -1,7 +1,8 @@
 # Notes
 
 ## Open questions
-None.
+- **What should happen when a renumbered range lands on an address outside the block that has a zone?** The ticket's three reasons don't cover it, as in renumbering 200–249 of its map A by 100. Overwriting would misroute the parcels of a street that wasn't renumbered, and rule 3 refuses ranges that share an address. So it's refused, for a fourth reason that comes after the ticket's three.
+- **Should that be allowed when the two ranges have the same zone?** I took it not to be. Two streets would share a number, and building and opening refuse that too.
 
 ## Rules that must always hold
 1. A parcel goes to the zone of the range that covers its address, as a plain binary search would say, even at the range's first and last address.
@@ -14,7 +15,9 @@ None.
 8. A map built from a listing answers every address as the listed map does.
 9. A comparison holds every address whose answer differs, and no other.
 10. With a hundred thousand ranges and as many changes, amending, listing and comparing each take under a second, refused or not, however wide the changes are.
-11. However often a map has been amended, its lookups are as fast as those of a map built from its listing.
+11. However often a map has been amended or renumbered, its lookups are as fast as those of a map built from its listing.
+12. After a renumbering, each address of the block that had a zone has that zone at its new number. The old numbers have no zone unless the block reuses them, and the rest of the table stays as it is. The old map keeps all of its answers.
+13. With a hundred thousand ranges, renumbering takes under a second, however wide the block is.
 
 Speed and vector comparisons are only promised on x86-64.
 
