@@ -236,17 +236,31 @@ pub fn ZoneMap.list(self) -> List<AddressRange> {
   claim never panics
   claim terminates
 
-  var listing = List<AddressRange>(), first = Int.min_value()
+  @list_between(Int.min_value(), Int.max_value())
+}
+
+// Lists just the addresses from `low` to `high`, and cuts a range that crosses either of them.
+fn ZoneMap.list_between(self, low: Int, high: Int) -> List<AddressRange> {
+  proved require low <= high
+  claim is_listing(result) and every range in result { low <= range.first and range.last <= high }
+  claim every address: Int {
+    zone_in(result, address) == if low <= address <= high { @zone_at(address) } else { none }
+  }
+
+  claim never panics
+  claim terminates
+
+  var listing = List<AddressRange>(), first = low
   loop {
     invariant every address: Int {
-      zone_in(listing, address) == if address < first { @zone_at(address) } else { none }
+      zone_in(listing, address) == if low <= address < first { @zone_at(address) } else { none }
     }
 
-    decreases Int.max_value() - first
+    decreases high - first
 
-    last = @stretch_end(first)
+    last = min(@stretch_end(first), high)
     add_to_listing(edit listing, first, last, @find(first))
-    if last == Int.max_value() { return listing }
+    if last == high { return listing }
     first = last + 1
   }
 }

@@ -195,6 +195,14 @@ test "a range that the pages cut at their blocks is listed whole" {
   expect every_layout(ranges)[each(0, 1)].list() == ranges
 }
 
+test "a listing of some addresses cuts the ranges at both ends" {
+  for map in every_layout(table_a) {
+    expect map.list_between(240, 309) == [span(240, 249, 7), span(300, 309, 2)]
+    expect map.list_between(350, 350) == [span(350, 350, 0)]
+    expect map.list_between(250, 299).is_empty()
+  }
+}
+
 fn run(first: Int, last: Int, before: Zone?, after: Zone?) -> Difference {
   Difference { first, last, before, after }
 }
