@@ -5,7 +5,7 @@
 
 pub module
 
-part amend, proofs/labels
+part amend, renumber, proofs/labels
 
 import ./ranges as address_ranges {
   address_order, covers, is_address_order, is_clash, is_first_backward, is_sound, is_sound_below,
