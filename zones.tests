@@ -611,3 +611,70 @@ test "a refused renumbering prints as one line" {
   expect "{renumber_refusal(a, 200, 249, 60)}"
     == "a renumbered range (260 to 309, zone 7) and one that stays (300 to 349, zone 2) would both cover address 300"
 }
+
+type Outcome = renumbered(List<AddressRange>) | refused(RenumberRefusal)
+
+// The plain version of `renumber`. It takes and gives a range for each address that has a zone.
+fn plainly_renumbered(singles: [AddressRange], first: Int, last: Int, offset: Int) -> Outcome {
+  if last < first { return :refused(:backward) }
+
+  var moved = List<AddressRange>(), staying = List<AddressRange>()
+  for single in singles {
+    if not (first <= single.first <= last) {
+      staying.push(single)
+    } else if single.first.checked_add(offset) is some(address) {
+      moved.push(span(address, address, single.zone))
+    } else {
+      return :refused(if offset < 0 { :below_lowest } else { :above_highest })
+    }
+  }
+
+  if moved.is_empty() { return :refused(:no_zone) }
+
+  for address in moved.map(single => single.first) {
+    if range_at(address, moved) is some(a) and range_at(address, staying) is some(b) {
+      return :refused(landing(address, a, b))
+    }
+  }
+
+  :renumbered((moved + staying).sorted_by(single => single.first))
+}
+
+fn range_at(address: Int, singles: [AddressRange]) -> AddressRange? {
+  joined(singles).first_where(range => range.first <= address <= range.last)
+}
+
+// These take a block within its model, just out of it, or to the far end of the line.
+const model_offsets = List.filled_by(2 * model_size + 1, i => i - model_size)
+  + [lowest, lowest + 4, highest - 4, highest]
+
+test "a renumbering agrees with a model of each address" (model: Model, from: u8, to: u8) {
+  for start in model_starts {
+    singles = single_addresses(start, model.map(answer => answer.zone))
+    first = start + from % model_size
+    last = start + to % model_size
+    for map in every_layout(singles) {
+      for offset in model_offsets {
+        match plainly_renumbered(singles, first, last, offset) {
+          :renumbered(after) => expect map.renumber(first, last, offset).list() == joined(after)
+          :refused(refusal) => expect renumber_refusal(map, first, last, offset) == refusal
+        }
+      }
+    }
+  }
+}
+
+test "a hundred thousand ranges are renumbered, and laid out as if built from their listing" {
+  set_time_limit(120s)
+  ranges = List.filled_by(100_000, i => {
+    start = 10_000_000_000 + 100 * i
+    span(start, start + 49, Zone(i % 5000))
+  })
+
+  map = ZoneMap.new(ranges)
+  renumbered = map.renumber(10_000_000_000, 10_009_999_999, 25)
+  expected = ranges.map(range => span(range.first + 25, range.first + 74, range.zone))
+  expect renumbered.list() == expected
+  expect map.compare(renumbered).size == 200_000
+  expect renumbered.below == ZoneMap.new(expected).below
+}
