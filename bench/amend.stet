@@ -1,5 +1,5 @@
-// Times amending, listing and comparing, with a hundred thousand ranges and as many changes. It
-// fails if a job takes a second, or if the optimized build gives a wrong answer.
+// Times amending, listing, comparing and renumbering, with a hundred thousand ranges and as many
+// changes. It fails if a job takes a second, or if the optimized build gives a wrong answer.
 import random
 import zones { AddressRange, Change, Zone, ZoneMap }
 
@@ -91,6 +91,30 @@ fn run_jobs(shape: Shape) {
     ..everything,
     first: shape.at(i, 0),
   }))
+
+  run_renumberings(shape, map)
+}
+
+fn renumbered(name: Str, map: ZoneMap, first: Int, last: Int, offset: Int) -> ZoneMap? {
+  timed(name, () => some(map.renumber(first, last, offset)) catch _ { none })
+}
+
+fn run_renumberings(shape: Shape, map: ZoneMap) {
+  all = renumbered("renumber everything", map, Int.min_value(), Int.max_value(), shape.spacing / 4)
+  check(all?.list() == List.filled_by(count, i => shape.range(i, 1, 3)))
+
+  // The lower half goes into the gaps of the upper half.
+  half = count / 2
+  offset = shape.at(half, 2) - shape.start
+  mixed = renumbered("renumber into gaps", map, shape.start, shape.at(half, 0) - 1, offset)
+  check(
+    mixed?.find_all(List.filled_by(half, i => shape.at(half + i, 2)))
+      == List.filled_by(half, i => some(shape.zone(i)))
+  )
+
+  // Only the highest of the block's ranges lands on another.
+  last = shape.at(count - 1, 0) - 1
+  check(renumbered("refuse a renumbering", map, shape.start, last, shape.spacing) is none)
 }
 
 fn main() {
