@@ -33,10 +33,86 @@ RenumberRefusal is Shown {
 // zone, to its old number plus the offset. The block may reuse its own numbers, but none of its
 // ranges may land on one that stays, even if they have the same zone.
 pub fn ZoneMap.renumber(self, first: Int, last: Int, offset: Int) -> ZoneMap fails RenumberRefusal {
+  claim (fails RenumberRefusal.backward) == (last < first)
+  claim (fails RenumberRefusal.no_zone) == (first <= last and @is_gap(first, last))
+  claim (fails RenumberRefusal.below_lowest) == any address: Int {
+    @moves(address, first, last) and address + offset < Int.min_value()
+  }
+
+  claim (fails RenumberRefusal.above_highest) == any address: Int {
+    @moves(address, first, last) and address + offset > Int.max_value()
+  }
+
+  // An overlap names two ranges that are really there, and the lowest address that any two share.
+  claim if fails RenumberRefusal.overlap(at) {
+    covers(at.moved, at.address) and covers(at.staying, at.address)
+  }
+
+  claim if fails RenumberRefusal.overlap(at) {
+    every address: Int {
+      if covers(at.moved, address) {
+        @moves(address - offset, first, last) and @zone_at(address - offset) == at.moved.zone
+      }
+    }
+  }
+
+  claim if fails RenumberRefusal.overlap(at) {
+    every address: Int {
+      if covers(at.staying, address) {
+        @stays(address, first, last) and @zone_at(address) == at.staying.zone
+      }
+    }
+  }
+
+  claim if fails RenumberRefusal.overlap(at) {
+    every address: Int {
+      if @stays(address, first, last) and @moves(address - offset, first, last) {
+        at.address <= address
+      }
+    }
+  }
+
+  // Each address of the block that had a zone has that zone at its new number.
+  claim if succeeds {
+    every address: Int {
+      if @moves(address, first, last) { result.find(address + offset) == @find(address) }
+    }
+  }
+
+  // A street that wasn't renumbered never loses its zone, or has to share its number.
+  claim if succeeds {
+    every address: Int {
+      if @stays(address, first, last) {
+        result.find(address) == @find(address) and not @moves(address - offset, first, last)
+      }
+    }
+  }
+
+  // No other address has a zone.
+  claim if succeeds {
+    every address: Int {
+      @stays(address, first, last)
+        or @moves(address - offset, first, last)
+        or result.find(address) is none
+    }
+  }
+
+  claim never panics
+  claim terminates
+
   if last < first { fail :backward }
 
   block = @list_between(first, last)
   if block.is_empty() { fail :no_zone }
+
+  // Each range's ends have a zone, so they're the addresses that a refusal is about.
+  prove every range in block {
+    @moves(range.first, first, last) and @moves(range.last, first, last)
+  } by {
+    prove zone_in(block, range.first) is not none and zone_in(block, range.last) is not none
+  }
+
+  prove @moves(block[0].first, first, last)
 
   moved = shifted(block, offset)
   staying = @list_outside(first, last)
@@ -47,6 +123,14 @@ pub fn ZoneMap.renumber(self, first: Int, last: Int, offset: Int) -> ZoneMap fai
 
 // Returns a listing at its new numbers, unless any of them isn't a possible address.
 fn shifted(listing: [AddressRange], offset: Int) -> List<AddressRange> fails RenumberRefusal {
+  proved require is_listing(listing)
+  claim if succeeds { is_listing(result) }
+  claim if succeeds {
+    every address: Int {
+      zone_in(result, address) == zone_in(listing, address - offset)
+    }
+  }
+
   if listing.any(range => i128(range.first) + offset < Int.min_value()) { fail :below_lowest }
   if listing.any(range => i128(range.last) + offset > Int.max_value()) { fail :above_highest }
 
@@ -60,6 +144,10 @@ fn shifted(listing: [AddressRange], offset: Int) -> List<AddressRange> fails Ren
 // Lists the addresses below `first` and above `last`.
 fn ZoneMap.list_outside(self, first: Int, last: Int) -> List<AddressRange> {
   proved require first <= last
+  claim is_listing(result)
+  claim every address: Int {
+    zone_in(result, address) == if first <= address <= last { none } else { @zone_at(address) }
+  }
 
   var listing = List<AddressRange>()
   if Int.min_value() < first { listing.append(@list_between(Int.min_value(), first - 1)) }
@@ -70,8 +158,37 @@ fn ZoneMap.list_outside(self, first: Int, last: Int) -> List<AddressRange> {
 // Makes one listing of two, or refuses them at the lowest address that they share.
 fn merged(moved: [AddressRange], staying: [AddressRange]) -> List<AddressRange>
     fails RenumberRefusal {
+  proved require is_listing(moved) and is_listing(staying)
+  claim succeeds or fails RenumberRefusal.overlap(_)
+  claim if fails RenumberRefusal.overlap(at) {
+    moved.has(at.moved)
+      and staying.has(at.staying)
+      and covers(at.moved, at.address)
+      and covers(at.staying, at.address)
+      and every address: Int {
+        zone_in(moved, address) is none
+          or zone_in(staying, address) is none
+          or at.address <= address
+      }
+  }
+
+  claim if succeeds { is_listing(result) and is_union(result, moved, staying) }
+  claim never panics
+  claim terminates
+
   var listing = List<AddressRange>(), i = 0, j = 0
   while i < moved.size or j < staying.size {
+    invariant 0 <= i <= moved.size and 0 <= j <= staying.size
+    invariant is_listing(listing) and is_union(listing, moved[..i], staying[..j])
+
+    // What's done lies wholly below what's left.
+    invariant every range in listing {
+      (i == moved.size or range.last < moved[i].first)
+        and (j == staying.size or range.last < staying[j].first)
+    }
+
+    decreases moved.size - i + staying.size - j
+
     if j == staying.size or (i < moved.size and moved[i].last < staying[j].first) {
       add_to_listing(edit listing, moved[i].first, moved[i].last, moved[i].zone)
       i += 1
@@ -85,4 +202,22 @@ fn merged(moved: [AddressRange], staying: [AddressRange]) -> List<AddressRange>
   }
 
   listing
+}
+
+// The address has a zone, and is in the block.
+spec fn ZoneMap.moves(self, address: Int, first: Int, last: Int) -> Bool {
+  first <= address <= last and @zone_at(address) is not none
+}
+
+// The address has a zone, and is outside the block.
+spec fn ZoneMap.stays(self, address: Int, first: Int, last: Int) -> Bool {
+  (address < first or last < address) and @zone_at(address) is not none
+}
+
+// The two parts share no address, and the whole has just their zones.
+spec fn is_union(whole: [AddressRange], a: [AddressRange], b: [AddressRange]) -> Bool {
+  every address: Int {
+    (zone_in(a, address) is none and zone_in(whole, address) == zone_in(b, address))
+      or (zone_in(b, address) is none and zone_in(whole, address) == zone_in(a, address))
+  }
 }

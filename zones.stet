@@ -242,7 +242,7 @@ pub fn ZoneMap.list(self) -> List<AddressRange> {
 // Lists just the addresses from `low` to `high`, and cuts a range that crosses either of them.
 fn ZoneMap.list_between(self, low: Int, high: Int) -> List<AddressRange> {
   proved require low <= high
-  claim is_listing(result) and every range in result { low <= range.first and range.last <= high }
+  claim is_listing(result)
   claim every address: Int {
     zone_in(result, address) == if low <= address <= high { @zone_at(address) } else { none }
   }
@@ -252,6 +252,7 @@ fn ZoneMap.list_between(self, low: Int, high: Int) -> List<AddressRange> {
 
   var listing = List<AddressRange>(), first = low
   loop {
+    invariant low <= first <= high
     invariant every address: Int {
       zone_in(listing, address) == if low <= address < first { @zone_at(address) } else { none }
     }
