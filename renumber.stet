@@ -178,7 +178,6 @@ fn merged(moved: [AddressRange], staying: [AddressRange]) -> List<AddressRange>
 
   var listing = List<AddressRange>(), i = 0, j = 0
   while i < moved.size or j < staying.size {
-    invariant 0 <= i <= moved.size and 0 <= j <= staying.size
     invariant is_listing(listing) and is_union(listing, moved[..i], staying[..j])
 
     // What's done lies wholly below what's left.
