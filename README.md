@@ -1,5 +1,5 @@
 # zones
-A Stet package that finds a parcel's delivery zone among a courier's address ranges. It builds a read-only search tree in a flat array, and compares an address with all of a node's keys at once, by vector instructions. A map can also be amended, listed and compared with another.
+A Stet package that finds a parcel's delivery zone among a courier's address ranges. It builds a read-only search tree in a flat array, and compares an address with all of a node's keys at once, by vector instructions. A map can also be amended, renumbered, listed and compared with another.
 
 ## Using it
 Add this folder to your project with `stet add DIR courier/zones`.
@@ -27,6 +27,7 @@ fn main() {
 | `map.find(address)` | Returns the address's zone, or none if no range covers it. It doesn't allocate. |
 | `map.find_all(addresses)` | Returns the same for each address, in order. On a long list it's about twice as fast. |
 | `map.amend(changes)` | Returns a new map with the changes, or fails with an `AmendRefusal`. The old map keeps its answers. |
+| `map.renumber(first, last, offset)` | Returns a new map with a block's ranges at their old numbers plus the offset, or fails with a `RenumberRefusal`. The old map keeps its answers. |
 | `map.list()` | Returns the map's table in address order, as ranges that `ZoneMap.new` takes. |
 | `map.compare(after)` | Returns each run of addresses whose answer differs in the other map, in address order. |
 
@@ -91,9 +92,44 @@ The refusal prints as one line for each fault. Stet's log escapes line breaks, a
 
 In a listing, ranges that touch and have the same zone come back as one. A comparison is a list of `Difference`, each with its `first` and `last` address and its answers `before` and `after`, either of which may be none. Runs that touch and have the same two answers come back as one.
 
-demo/main.stet shows all six calls, and catches both kinds of refusal.
+demo/main.stet shows the six calls so far, and catches both of their kinds of refusal.
 
     stet build demo/main.stet -o tmp/demo && tmp/demo
+
+### Renumbering
+```stet
+import courier/zones { AddressRange, ZoneMap }
+
+fn main() {
+  map = ZoneMap.new([
+    AddressRange { first: 100, last: 249, zone: 7 },
+    AddressRange { first: 300, last: 349, zone: 2 },
+  ])
+
+  renumbered = map.renumber(240, 399, 20) catch refusal {
+    Console.print("{refusal}")
+    return
+  }
+
+  // 100 to 239 and 260 to 269 are in zone 7, and 320 to 369 in 2.
+  for range in renumbered.list() {
+    Console.print("{range.first} to {range.last} is in zone {range.zone}")
+  }
+}
+```
+
+The block is the addresses from `first` to `last`, both included, and the offset is any Int. The block may cut a range anywhere, and then only the part inside it goes. Its gaps carry nothing with them. The old numbers are left with no zone, except where the block reuses them, and the rest of the table stays as it is.
+
+A `RenumberRefusal` is the first of these that applies:
+
+| Case | What's wrong | It prints like this |
+|-|-|-|
+| `:backward` | The block ends before it starts. | the block ends before it starts |
+| `:no_zone` | None of its addresses has a zone. | the block has no address with a zone |
+| `:below_lowest` or `:above_highest` | One that has a zone would go below the lowest possible address, or above the highest. | an address with a zone would go above the highest possible address |
+| `:overlap(at)` | One that has a zone would land on an address outside the block that has a zone, even the same one. `at.address` is the lowest. `at.moved` is the range that would land there, at its new numbers, and `at.staying` is the one that's there. Both are as the map lists them, cut at the block's ends. | a renumbered range (260 to 309, zone 7) and one that stays (300 to 349, zone 2) would both cover address 300 |
+
+To put a block in another range's place, withdraw that range first.
 
 ## How it works
 ranges.stet sorts and checks the ranges. stretches.stet cuts the whole line of addresses into stretches, each a range or a gap, and the tree searches their last addresses. Every node is one cache line, and on x86-64 takes one AVX-512 comparison, two of AVX2's or four of SSE's, whichever the processor has. Empty places hold the largest key, which is never smaller than an address.
@@ -103,7 +139,7 @@ ranges.stet sorts and checks the ranges. stretches.stet cuts the whole line of a
 
 A hundred thousand ranges of 11-digit addresses take five or six levels and 0.7 to 1.7 MB, by how many gaps they have and how far they're spread. A map that's small, or thinly spread as it would be over all 12-digit addresses, or that has over 65,535 zones, gets no pages, and its upper levels go all the way down. It has the same answers, and at that size takes about twice as long to give them.
 
-A map keeps no copy of its ranges. Listing, comparing and amending read it back from the tree and the pages, a stretch at a time, and runs.stet joins the stretches. changes.stet sorts the changes to find those that share an address, and amend.stet builds the new map from its listing. So however often a map has been amended, it's laid out just like one built from its listing, and even one change costs a whole rebuild.
+A map keeps no copy of its ranges. Listing, comparing, amending and renumbering read it back from the tree and the pages, a stretch at a time, and runs.stet joins the stretches. changes.stet sorts the changes to find those that share an address, and amend.stet builds the new map from its listing. renumber.stet does too, after it shifts the block's listing and merges it with that of the rest. So however often a map has been amended or renumbered, it's laid out just like one built from its listing, and even one change costs a whole rebuild.
 
 ## Speed
     stet build bench/day.stet -o tmp/day && tmp/day
@@ -118,10 +154,10 @@ That times a depot's day: one map of a hundred thousand ranges, and ten million 
 
 bench/main.stet times both calls beside a plain binary search, which takes five to seven times as long as `find` on a map with pages. The package starts no threads. They made `find_all` a little faster, and the whole day slower.
 
-bench/amend.stet times the other jobs, with a hundred thousand ranges and as many changes. Listing takes about 15 ms, comparing 15 to 25 ms, and amending 15 to 55 ms, refused or not.
+bench/amend.stet times the other jobs, with a hundred thousand ranges and as many changes. Listing takes about 15 ms, comparing 15 to 25 ms, amending 15 to 55 ms and renumbering 15 to 30 ms, refused or not.
 
 ## What's proved
-These are claims on the calls in zones.stet and amend.stet. They hold for any number of ranges and for every address, with or without pages, and with zones of any size.
+These are claims on the calls in zones.stet, amend.stet and renumber.stet. They hold for any number of ranges and for every address, with or without pages, and with zones of any size.
 
 - Every address of a range goes to that range's zone, and an address that no range covers has none. So `find` answers just as a binary search would.
 - `find_all` returns what `find` would for each address, in the same order.
@@ -129,9 +165,11 @@ These are claims on the calls in zones.stet and amend.stet. They hold for any nu
 - A refusal names the first backward range in your list. If there's none, it names two different ranges that really share an address, and no lower address is shared.
 - After an amendment, an address that a change names has just the answer that its change calls for, and every other address keeps its answer.
 - Changes are refused exactly when one is faulty. The refusal has every faulty change once and no other, in list order, with the first reason that applies and the address, zone or other change that the table above gives.
+- After a renumbering, each address of the block that had a zone has that zone at its new number. Each address outside the block that had a zone keeps it, and no other address has one.
+- A renumbering is refused exactly when a reason in its table applies, and for the first that does. An overlap gives the lowest address that would be shared, and two ranges that cover it, each with the right zone for all of its addresses.
 - A listing is never refused, and a map built from it answers every address as the listed map does. It's in address order, no two of its ranges touch and have the same zone, and two maps with the same answers have the same listing.
 - A comparison holds every address whose answer differs, and no other, with the right answers before and after. It's in address order, and no two of its runs overlap, or touch and have the same two answers.
-- None of the six calls panics or runs forever, unless memory runs out.
+- None of the seven calls panics or runs forever, unless memory runs out.
 - `find` doesn't allocate. The compiler checks that in this package's build, but not in your program's or in JavaScript.
 
 The proofs are about the source, and don't cover the compiler that turns it into vector instructions. They assume that Stet's own libraries, such as its sorts and its Map, do what they claim. No rule depends on a check at run time. The compiler keeps a few tests of indexes and sums, which are proved never to fail.
@@ -143,9 +181,9 @@ The longer steps are in proofs/. tree.stet there follows a search down the upper
 ## What's only tested
 - **That each node takes a vector comparison.** test/vectors.py reads the machine code of `find` and `find_all`, and fails unless each kind of node is compared whole and then counted, in the code for AVX-512, AVX2 and SSE. It's skipped on processors other than x86-64, so nothing checks the code for arm64 or Wasm. A `--dev` build and JavaScript use no vectors.
 - **Speed, and the answers of the optimized build.** test/full_size.sh compares ten million answers with a binary search's for each layout, with and without AVX-512, so it only runs the code for SSE on a processor that has no AVX2. It fails if they take over five seconds, or if in four tries they're never twice as fast as that search. It also runs bench/edges.stet both ways, which compares the answers for negative and extreme addresses, small maps and short lists.
-- **That amending, listing and comparing each take under a second.** test/full_size.sh runs bench/amend.stet, for five shapes of map, with narrow, wide and refused changes.
-- **That an amended map's lookups are as fast as a new one's.** A test checks that its pages or stretches are those of a map built from its listing. The lookups aren't timed again.
+- **That amending, renumbering, listing and comparing each take under a second.** test/full_size.sh runs bench/amend.stet, for five shapes of map, with narrow, wide and refused changes, and wide and refused renumberings.
+- **That an amended or renumbered map's lookups are as fast as a new one's.** A test checks that its pages or stretches are those of a map built from its listing. The lookups aren't timed again.
 - **Which maps get pages.** The answers are proved either way, so this only affects speed and memory.
-- **A refusal's wording.**
+- **A refusal's wording,** and that the two ranges in a renumbering's overlap are cut only at the block's ends.
 
-The tests also check the proved rules by other means. They compare answers with a plain binary search at and beside each range's ends, with and without pages, for every count of ranges up to 150, for 100,000, and for generated ranges. They compare generated refusals with a search of every address. They compare generated amendments, listings and comparisons with a model that holds each address's answer.
+The tests also check the proved rules by other means. They compare answers with a plain binary search at and beside each range's ends, with and without pages, for every count of ranges up to 150, for 100,000, and for generated ranges. They compare generated refusals with a search of every address. They compare generated amendments, renumberings, listings and comparisons with a model that holds each address's answer.
