@@ -88,7 +88,7 @@ If any change is faulty, the whole list is refused. The refusal's `faults` has e
 | `:has_zone(at)` | It opens an address that has a zone. `at.address` is the lowest, and `at.zone` is its zone. | change 0 opens address 300, which is in zone 2 |
 | `:no_zone` | It moves or withdraws, and none of its addresses has a zone. | change 4 has no address with a zone |
 
-The refusal prints as one line for each fault. Stet's log escapes line breaks, as it does for a failure that `main` doesn't catch, so log each fault by itself.
+The refusal prints as one line for each fault. Stet's log escapes line breaks and cuts a text at 1,000 bytes, which is about twenty faults. A failure that `main` doesn't catch is logged that way too. So catch the refusal, and log each fault by itself.
 
 In a listing, ranges that touch and have the same zone come back as one. A comparison is a list of `Difference`, each with its `first` and `last` address and its answers `before` and `after`, either of which may be none. Runs that touch and have the same two answers come back as one.
 
@@ -157,18 +157,18 @@ bench/main.stet times both calls beside a plain binary search, which takes five 
 bench/amend.stet times the other jobs, with a hundred thousand ranges and as many changes. Listing takes about 15 ms, comparing 15 to 25 ms, amending 15 to 55 ms and renumbering 15 to 30 ms, refused or not.
 
 ## What's proved
-These are claims on the calls in zones.stet, amend.stet and renumber.stet. They hold for any number of ranges and for every address, with or without pages, and with zones of any size.
+These are claims on the calls in zones.stet, amend.stet and renumber.stet. They hold for any number of ranges and for every address, with or without pages, and with zones of any size. Those about a refusal cover the fields that a program reads. How it prints is only tested.
 
 - Every address of a range goes to that range's zone, and an address that no range covers has none. So `find` answers just as a binary search would.
 - `find_all` returns what `find` would for each address, in the same order.
 - Ranges are refused exactly when one is backward or two share an address, whatever their order.
-- A refusal names the first backward range in your list. If there's none, it names two different ranges that really share an address, and no lower address is shared.
+- A refusal to build names the first backward range in your list. If there's none, it names two different ranges that really share an address, and no lower address is shared.
 - After an amendment, an address that a change names has just the answer that its change calls for, and every other address keeps its answer.
-- Changes are refused exactly when one is faulty. The refusal has every faulty change once and no other, in list order, with the first reason that applies and the address, zone or other change that the table above gives.
+- Changes are refused exactly when one is faulty. The refusal has every faulty change once and no other, in list order, with the first reason that applies. A reason's address is the lowest at fault, and the zone or other change that it names is really there.
 - After a renumbering, each address of the block that had a zone has that zone at its new number. Each address outside the block that had a zone keeps it, and no other address has one.
-- A renumbering is refused exactly when a reason in its table applies, and for the first that does. An overlap gives the lowest address that would be shared, and two ranges that cover it, each with the right zone for all of its addresses.
-- A listing is never refused, and a map built from it answers every address as the listed map does. It's in address order, no two of its ranges touch and have the same zone, and two maps with the same answers have the same listing.
-- A comparison holds every address whose answer differs, and no other, with the right answers before and after. It's in address order, and no two of its runs overlap, or touch and have the same two answers.
+- A renumbering is refused exactly when one of the reasons under "Renumbering" applies, and for the first that does. An overlap gives the lowest address that would be shared, with a renumbered range and a staying one that both cover it. Each has the right zone for all of its addresses.
+- `ZoneMap.new` accepts any map's listing, and builds a map with the same answers. A listing is in address order, and ranges that touch and have the same zone are joined. Two maps with the same answers have the same listing.
+- A comparison holds every address whose answer differs, and no other, with the right answers before and after. Its runs are in address order and don't overlap. Those that touch and have the same two answers are joined.
 - None of the seven calls panics or runs forever, unless memory runs out.
 - `find` doesn't allocate. The compiler checks that in this package's build, but not in your program's or in JavaScript.
 
@@ -184,6 +184,6 @@ The longer steps are in proofs/. tree.stet there follows a search down the upper
 - **That amending, renumbering, listing and comparing each take under a second.** test/full_size.sh runs bench/amend.stet, for five shapes of map, with narrow, wide and refused changes, and wide and refused renumberings.
 - **That an amended or renumbered map's lookups are as fast as a new one's.** A test checks that its pages or stretches are those of a map built from its listing. The lookups aren't timed again.
 - **Which maps get pages.** The answers are proved either way, so this only affects speed and memory.
-- **A refusal's wording,** and that the two ranges in a renumbering's overlap are cut only at the block's ends.
+- **A refusal's printed text,** including the numbers in it, and that the two ranges in a renumbering's overlap are cut only at the block's ends.
 
 The tests also check the proved rules by other means. They compare answers with a plain binary search at and beside each range's ends, with and without pages, for every count of ranges up to 150, for 100,000, and for generated ranges. They compare generated refusals with a search of every address. They compare generated amendments, renumberings, listings and comparisons with a model that holds each address's answer.
