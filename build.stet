@@ -1,0 +1,71 @@
+// Builds a map from ranges, and chooses whether it gets pages.
+part of zones
+
+// A map may have a page for this many ranges. That's about the memory that it would take without
+// pages, so a map that's small or thinly spread does without them.
+const ranges_per_page = 1000
+
+// Builds a read-only map from ranges in any order. It refuses them if one ends before it starts, or
+// if two share an address, even if they have the same zone.
+pub fn ZoneMap.new(ranges: [AddressRange]) -> ZoneMap fails Refusal {
+  claim succeeds == is_sound(ranges)
+  claim if fails Refusal.backward(listed) { is_first_backward(listed, ranges) }
+  claim if fails Refusal.overlap(lower, upper) { is_clash(lower, upper, ranges) }
+  claim if fails Refusal.overlap(_, upper) { is_sound_below(upper.range.first, ranges) }
+
+  // Every address of a range goes to that range's zone, and no other address gets a zone.
+  claim if succeeds {
+    every range in ranges {
+      every address: Int {
+        if covers(range, address) { result.find(address) == range.zone }
+      }
+    }
+  }
+
+  claim if succeeds {
+    every address: Int {
+      if every range in ranges { not covers(range, address) } { result.find(address) is none }
+    }
+  }
+
+  claim never panics
+  claim terminates
+
+  order = address_order(ranges)
+  with_pages(ranges, order, ranges.size / ranges_per_page) else without_pages(ranges, order)
+}
+
+// Returns none if the ranges don't fit in that many pages, or there are more zones than labels.
+fn with_pages(ranges: [AddressRange], order: [Int], max_pages: Size) -> ZoneMap? {
+  proved require is_address_order(order, ranges) and max_pages <= 1 << 48
+  claim if result is some(map) { map.describes(ranges) }
+  claim never panics
+
+  var writer = PageWriter.new(max_pages), labels = Map<Zone?, Int>()
+  are_zones_labels = ranges.all(range => range.zone < no_zone)
+  spec var start = Int.min_value()
+  each_stretch(ranges, order, (end, zone) => {
+    invariant writer.is_valid() and writer.next_address() == start
+    invariant is_numbering(labels) and (labels.size == 0 or not are_zones_labels)
+    invariant has_zones(writer, labels.keys(), are_zones_labels, ranges)
+
+    // Each stretch starts where the last one ended, and its addresses all have this zone.
+    prove is_stretch(start, end, zone, ranges)
+    label = if are_zones_labels { Label(zone else no_zone) } else { number_of(zone, edit labels) }
+    writer.add(end, label)
+    spec start = end + 1
+  }) catch NoRoom(_) {
+    return none
+  }
+
+  (pages, page_ends) = writer.finish()
+  ZoneMap { tree: SearchTree.new(page_ends), below: :pages(pages, labels.keys()) }
+}
+
+fn without_pages(ranges: [AddressRange], order: [Int]) -> ZoneMap {
+  proved require is_address_order(order, ranges)
+  claim result.describes(ranges)
+
+  Stretches { ends, zones } = Stretches.of(ranges, order)
+  ZoneMap { tree: SearchTree.new(ends), below: :stretches(zones) }
+}
