@@ -1,0 +1,224 @@
+fn refusal_of(map: ZoneMap, changes: [Change]) -> AmendRefusal {
+  _ = map.amend(changes) catch refusal { return refusal }
+  panic("the changes were accepted")
+}
+
+test "an empty list of changes is accepted, and changes nothing" {
+  a = map_a()
+  expect a.amend([]).list() == a.list()
+  expect a.compare(a.amend([])).is_empty()
+}
+
+test "changes cut ranges and cross gaps, in any order, and the old map keeps its answers" {
+  var changes: List<Change> = [moving(240, 309, 5), withdrawing(150, 159), opening(400, 449, 0)]
+  changes.swap(0, each(0, 1, 2))
+  changes.swap(1, each(1, 2))
+  a = map_a()
+  b = a.amend(changes)
+  expect b.list() == [
+    span(100, 149, 7),
+    span(160, 239, 7),
+    span(240, 249, 5),
+    span(300, 309, 5),
+    span(310, 349, 2),
+    span(350, 449, 0),
+  ]
+
+  expect b.find_all([155, 275, 309, 310]) == [none, none, 5, 2]
+  expect a.find(155) == 7
+
+  differences = [
+    run(150, 159, 7, none),
+    run(240, 249, 7, 5),
+    run(300, 309, 2, 5),
+    run(400, 449, none, 0),
+  ]
+
+  expect a.compare(b) == differences
+  expect b.compare(a) == differences.map(it => run(it.first, it.last, it.after, it.before))
+}
+
+test "a move leaves gaps as they are, and may cover addresses that are in its zone already" {
+  a = map_a()
+  moved = a.amend([moving(0, 999, 2)])
+  expect moved.list() == [span(100, 249, 2), span(300, 399, 2)]
+  expect a.compare(moved) == [run(100, 249, 7, 2), run(350, 399, 0, 2)]
+  expect a.amend([moving(310, 319, 2)]).list() == a.list()
+}
+
+test "a refusal gives every faulty change once, and prints a line for each" {
+  refusal = refusal_of(map_a(), [
+    opening(250, 300, 4),
+    withdrawing(120, 110),
+    moving(100, 130, 1),
+    withdrawing(130, 140),
+    withdrawing(500, 599),
+    opening(600, 699, 3),
+  ])
+
+  expect refusal.faults == [
+    Fault { index: 0, reason: :has_zone(ZonedAddress { address: 300, zone: 2 }) },
+    Fault { index: 1, reason: :backward },
+    Fault { index: 2, reason: :shared(SharedAddress { address: 130, other_index: 3 }) },
+    Fault { index: 3, reason: :shared(SharedAddress { address: 130, other_index: 2 }) },
+    Fault { index: 4, reason: :no_zone },
+  ]
+
+  expect "{refusal}".split('\n').list() == [
+    "change 0 opens address 300, which is in zone 2",
+    "change 1 ends before it starts",
+    "change 2 shares address 130 with change 3",
+    "change 3 shares address 130 with change 2",
+    "change 4 has no address with a zone",
+  ]
+}
+
+test "sharing an address is reported before what the map has there" {
+  changes = [withdrawing(100, 399), opening(110, 119, 1), moving(260, 269, 1)]
+  expect "{refusal_of(map_a(), changes)}".lines() == [
+    "change 0 shares address 110 with change 1",
+    "change 1 shares address 110 with change 0",
+    "change 2 shares address 260 with change 0",
+  ]
+}
+
+test "changes may name every address, or just the extreme ones" {
+  zone = u32.max_value()
+  full = every_layout([])[each(0, 1)].amend([opening(lowest, highest, zone)])
+  expect full.list() == [span(lowest, highest, zone)]
+
+  cut = full.amend([withdrawing(lowest, lowest), withdrawing(0, 0), withdrawing(highest, highest)])
+  expect cut.list() == [span(lowest + 1, -1, zone), span(1, highest - 1, zone)]
+}
+
+test "a zone is found beyond a gap that the pages cut at their blocks" {
+  map = every_layout([span(0, 9, 1), span(1 << 50, 1 << 50, 2)])[each(0, 1)]
+  expect "{refusal_of(map, [opening(10, highest, 3), moving(lowest, -1, 3)])}".lines() == [
+    "change 0 opens address {1 << 50}, which is in zone 2",
+    "change 1 has no address with a zone",
+  ]
+}
+
+// A change within a model. A width of 0 makes a backward one.
+data Draft { at: u8, width: u8, answer: Answer, opens: Bool }
+
+// Its addresses are counted from the model's start. Most are narrow, so that many lists are sound.
+fn Draft.change(self) -> Change {
+  at = Int(@at) % model_size
+  end = min(at + [1, 2, 3, 1, 2, 6, model_size, 0][@width % 8] - 1, model_size - 1)
+  (first, last) = if end < 0 { (1, 0) } else { (at, end) }
+  zone = @answer.zone else return withdrawing(first, last)
+  if @opens { opening(first, last, zone) } else { moving(first, last, zone) }
+}
+
+// Tries each address in turn, and returns every fault that a refusal may give for this change.
+fn plain_faults(start: Int, answers: [Zone?], changes: [Change], index: Int) -> List<Fault> {
+  Change { first, last, action } = changes[index]
+  if last < first { return [Fault { index, reason: :backward }] }
+
+  for address in first..=last {
+    var faults = List<Fault>()
+    for other_index, other in changes {
+      if other_index != index and other.first <= address <= other.last {
+        faults.push(Fault { index, reason: :shared(SharedAddress { address, other_index }) })
+      }
+    }
+
+    if not faults.is_empty() { return faults }
+  }
+
+  for address in first..=last {
+    zone = answers[address - start] else continue
+    if action is not :open(_) { return [] }
+    return [Fault { index, reason: :has_zone(ZonedAddress { address, zone }) }]
+  }
+
+  if action is :open(_) { [] } else { [Fault { index, reason: :no_zone }] }
+}
+
+fn plainly_amended(start: Int, answers: [Zone?], changes: [Change]) -> List<Zone?> {
+  var amended = copy answers
+  for change in changes {
+    for i in change.first - start..=change.last - start {
+      match change.action {
+        :open(zone) => amended[i] = zone
+        :move(zone) => if answers[i] is not none { amended[i] = zone }
+        :withdraw => amended[i] = none
+      }
+    }
+  }
+
+  amended
+}
+
+// Expects the model's refusal if any change is faulty, and returns the changes that aren't.
+fn sound_changes(map: ZoneMap, start: Int, answers: [Zone?], changes: [Change]) -> List<Change> {
+  var sound = List<Change>(), expected = List<List<Fault>>()
+  for index, change in changes {
+    allowed = plain_faults(start, answers, changes, index)
+    if allowed.is_empty() { sound.push(change) } else { expected.push(allowed) }
+  }
+
+  if not expected.is_empty() {
+    faults = refusal_of(map, changes).faults
+    expect faults.size == expected.size
+    for i, fault in faults { expect expected[i].has(fault) }
+  }
+
+  sound
+}
+
+test "amendments agree with a model of each address" (model: Model, days: List<[Draft; 4]>) {
+  start = model_starts[each(0..model_starts.size)]
+  var answers = model.map(answer => answer.zone)
+  var map = every_layout(single_addresses(start, answers))[each(0, 1)]
+  for drafts in days {
+    changes = drafts.map(draft => {
+      change = draft.change()
+      Change { ..change, first: start + change.first, last: start + change.last }
+    })
+
+    // One round of corrections is enough, so the list is accepted without its faulty changes.
+    sound = sound_changes(map, start, answers, changes)
+    amended = map.amend(sound)
+    after = plainly_amended(start, answers, sound)
+    expect amended.find_all(List.filled_by(model_size, i => start + i)) == after
+    expect amended.list() == joined(single_addresses(start, after))
+    expect map.compare(amended) == plain_differences(start, answers, after)
+    map = amended
+    answers = after
+  }
+}
+
+test "a hundred thousand ranges are amended by as many changes, or by one wide one" {
+  set_time_limit(120s)
+  starts = List.filled_by(100_000, i => 10_000_000_000 + 100 * i)
+  zones = List.filled_by(starts.size, i => Zone(i % 5000))
+  map = ZoneMap.new(List.filled_by(starts.size, i => span(starts[i], starts[i] + 49, zones[i])))
+
+  filled =
+    map.amend(List.filled_by(starts.size, i => opening(starts[i] + 50, starts[i] + 99, zones[i])))
+
+  expect filled.list()
+    == List.filled_by(starts.size, i => span(starts[i], starts[i] + 99, zones[i]))
+  expect map.compare(filled)
+    == List.filled_by(starts.size, i => run(starts[i] + 50, starts[i] + 99, none, zones[i]))
+
+  expect map.amend([withdrawing(10_000_000_025, 10_009_999_924)]).list()
+    == [span(10_000_000_000, 10_000_000_024, 0), span(10_009_999_925, 10_009_999_949, 4999)]
+}
+
+test "a map that's often amended is laid out just like one built from its listing" {
+  var map = ZoneMap.new([span(0, 99_999, 1)])
+  for day in 0..6 {
+    // The first days cut it into enough ranges for pages, and the rest put it back together.
+    zone: Zone = if day < 3 { 2 } else { 1 }
+    map = map.amend(
+      List.filled_by(2000, i => moving(50 * i + 10 * (day % 3), 50 * i + 10 * (day % 3) + 4, zone))
+    )
+    expect map.below == ZoneMap.new(map.list()).below
+    expect (map.below is :pages(_, _)) == (1 <= day <= 3)
+  }
+
+  expect map.list() == [span(0, 99_999, 1)]
+}

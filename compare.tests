@@ -1,0 +1,36 @@
+test "maps with the same answers have no differences, however their ranges were cut" {
+  before = every_layout(table_a)[each(0, 1)]
+  expect before.compare(every_layout(before.list())[each(0, 1)]).is_empty()
+}
+
+test "runs that touch are one only if both of their answers are the same" {
+  before = ZoneMap.new([span(0, 4, 1), span(5, 9, 1), span(10, 19, 2), span(30, 39, 2)])
+  after = ZoneMap.new([span(0, 14, 3), span(15, 34, 0), span(35, 39, 2)])
+  expect before.compare(after) == [
+    run(0, 9, 1, 3),
+    run(10, 14, 2, 3),
+    run(15, 19, 2, 0),
+    run(20, 29, none, 0),
+    run(30, 34, 2, 0),
+  ]
+}
+
+test "a run may take in every address" {
+  empty = every_layout([])[each(0, 1)]
+  full = every_layout([span(lowest, highest, u32.max_value())])[each(0, 1)]
+  expect empty.compare(full) == [run(lowest, highest, none, u32.max_value())]
+  expect full.compare(empty) == [run(lowest, highest, u32.max_value(), none)]
+}
+
+test "a comparison agrees with one of each address in turn" (was: Model, now: Model) {
+  before = was.map(answer => answer.zone)
+  after = now.map(answer => answer.zone)
+  for start in model_starts {
+    for old_map in every_layout(single_addresses(start, before)) {
+      expect old_map.list() == joined(single_addresses(start, before))
+      for new_map in every_layout(joined(single_addresses(start, after))) {
+        expect old_map.compare(new_map) == plain_differences(start, before, after)
+      }
+    }
+  }
+}
