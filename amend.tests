@@ -1,7 +1,4 @@
-fn refusal_of(map: ZoneMap, changes: [Change]) -> AmendRefusal {
-  _ = map.amend(changes) catch refusal { return refusal }
-  panic("the changes were accepted")
-}
+import ./helpers { highest, lowest, moving, opening, refusal_of, span, withdrawing }
 
 test "an empty list of changes is accepted, and changes nothing" {
   a = map_a()
@@ -47,15 +44,17 @@ test "a move leaves gaps as they are, and may cover addresses that are in its zo
 }
 
 test "a refusal gives every faulty change once, and prints a line for each" {
-  refusal = refusal_of(map_a(), [
+  changes = [
     opening(250, 300, 4),
     withdrawing(120, 110),
     moving(100, 130, 1),
     withdrawing(130, 140),
     withdrawing(500, 599),
     opening(600, 699, 3),
-  ])
+  ]
 
+  a = map_a()
+  refusal = refusal_of(() => a.amend(changes))
   expect refusal.faults == [
     Fault { index: 0, reason: :has_zone(ZonedAddress { address: 300, zone: 2 }) },
     Fault { index: 1, reason: :backward },
@@ -75,7 +74,8 @@ test "a refusal gives every faulty change once, and prints a line for each" {
 
 test "sharing an address is reported before what the map has there" {
   changes = [withdrawing(100, 399), opening(110, 119, 1), moving(260, 269, 1)]
-  expect "{refusal_of(map_a(), changes)}".lines() == [
+  a = map_a()
+  expect "{refusal_of(() => a.amend(changes))}".lines() == [
     "change 0 shares address 110 with change 1",
     "change 1 shares address 110 with change 0",
     "change 2 shares address 260 with change 0",
@@ -93,7 +93,8 @@ test "changes may name every address, or just the extreme ones" {
 
 test "a zone is found beyond a gap that the pages cut at their blocks" {
   map = every_layout([span(0, 9, 1), span(1 << 50, 1 << 50, 2)])[each(0, 1)]
-  expect "{refusal_of(map, [opening(10, highest, 3), moving(lowest, -1, 3)])}".lines() == [
+  refusal = refusal_of(() => map.amend([opening(10, highest, 3), moving(lowest, -1, 3)]))
+  expect "{refusal}".lines() == [
     "change 0 opens address {1 << 50}, which is in zone 2",
     "change 1 has no address with a zone",
   ]
@@ -160,7 +161,7 @@ fn sound_changes(map: ZoneMap, start: Int, answers: [Zone?], changes: [Change]) 
   }
 
   if not expected.is_empty() {
-    faults = refusal_of(map, changes).faults
+    faults = refusal_of(() => map.amend(changes)).faults
     expect faults.size == expected.size
     for i, fault in faults { expect expected[i].has(fault) }
   }

@@ -1,3 +1,5 @@
+import ./helpers { span }
+
 test "a map isn't built from ranges that clash" {
   expect ZoneMap.new([span(5, 9, 1), span(20, 29, 2), span(0, 5, 1)]) fails :overlap(
     ListedRange { index: 2, .. },

@@ -1,3 +1,5 @@
+import ./helpers { highest, lowest, span }
+
 test "maps with the same answers have no differences, however their ranges were cut" {
   before = every_layout(table_a)[each(0, 1)]
   expect before.compare(every_layout(before.list())[each(0, 1)]).is_empty()

@@ -1,3 +1,5 @@
+import ./helpers { highest, lowest, span }
+
 test "a listing is in address order, and joins ranges that touch and have the same zone" {
   for map in every_layout(table_a) {
     expect map.list() == [span(100, 249, 7), span(300, 349, 2), span(350, 399, 0)]

@@ -1,4 +1,5 @@
 import random
+import ./helpers { highest, lowest, span }
 
 // Returns sorted ranges that each have their own zone. Some touch, and some hold a single address.
 fn made_up_ranges(count: Int, edit rng: random.Rng, width_bits: Int = 36) -> List<AddressRange> {

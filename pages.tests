@@ -1,5 +1,4 @@
-const lowest = Int.min_value()
-const highest = Int.max_value()
+import ./helpers { highest, lowest }
 
 // Writes stretches with these ends and then a last one, labels them in order, and looks for each
 // one's first, middle and last address, and for where it ends. Returns the number of pages.

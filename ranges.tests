@@ -1,6 +1,4 @@
-fn span(first: Int, last: Int, zone: Zone = 1) -> AddressRange {
-  AddressRange { first, last, zone }
-}
+import ./helpers { refusal_of, span }
 
 test "ranges are put in address order, and may touch" {
   expect address_order([span(20, 29), span(-5, 9), span(10, 10)]) == [1, 2, 0]
@@ -41,15 +39,13 @@ test "of several mistakes, a backward range is reported first, and then the lowe
   })
 }
 
-fn refusal_text(ranges: [AddressRange]) -> Text {
-  _ = address_order(ranges) catch refusal { return "{refusal}" }
-  "accepted"
-}
-
 test "a refusal says which ranges to mend" {
-  expect refusal_text([span(150, 250, 2), span(100, 199, 7)])
+  overlap = refusal_of(() => address_order([span(150, 250, 2), span(100, 199, 7)]))
+  expect "{overlap}"
     == "range 1 (100 to 199, zone 7) and range 0 (150 to 250, zone 2) both cover address 150"
-  expect refusal_text([span(9, 3)]) == "range 0 (9 to 3, zone 1) ends before it starts"
+
+  backward = refusal_of(() => address_order([span(9, 3)]))
+  expect "{backward}" == "range 0 (9 to 3, zone 1) ends before it starts"
 }
 
 test "three small ranges are refused just when an address is in two of them" {
@@ -62,14 +58,19 @@ test "three small ranges are refused just when an address is in two of them" {
     for b in spans {
       for c in spans {
         is_shared = [0, 1, 2, 3, 4].any(n => [a, b, c].count(r => r.first <= n <= r.last) > 1)
-        expect (refusal_text([a, b, c]) != "accepted") == is_shared
+        if is_shared {
+          expect address_order([a, b, c]) fails :overlap(_, _)
+        } else {
+          expect address_order([a, b, c]) succeeds
+        }
       }
     }
   }
 }
 
-// Tries every address from the lowest up, and says which mistake a refusal has to end with.
-fn plain_verdict(ranges: [AddressRange], lowest: Int, highest: Int) -> Text {
+// Tries every address from the lowest up, and returns the words that a refusal has to end with, or
+// none if the ranges are sound.
+fn plain_mistake(ranges: [AddressRange], lowest: Int, highest: Int) -> Text? {
   if ranges.find_where(range => range.last < range.first) is some(index) {
     return "{ListedRange { index, range: ranges[index] }} ends before it starts"
   }
@@ -80,7 +81,7 @@ fn plain_verdict(ranges: [AddressRange], lowest: Int, highest: Int) -> Text {
     }
   }
 
-  "accepted"
+  none
 }
 
 test "a refusal reports the mistake that a plain search finds first" (ends: List<(u8, u8)>) {
@@ -88,7 +89,10 @@ test "a refusal reports the mistake that a plain search finds first" (ends: List
   base = each(0, -100)
   least_width = each(0, -1)
   ranges = ends.map(((at, width)) => span(base + at, base + at + least_width + width % 8))
-  expect refusal_text(ranges).ends_with(plain_verdict(ranges, base, base + 300))
+  match plain_mistake(ranges, base, base + 300) {
+    some(mistake) => expect "{refusal_of(() => address_order(ranges))}".ends_with(mistake)
+    none => expect address_order(ranges) succeeds
+  }
 }
 
 // The plain version of `indexes_by_first`.

@@ -1,3 +1,5 @@
+import ./helpers { highest, lowest, refusal_of, span, withdrawing }
+
 test "a renumbering moves just what's in the block, and the old map keeps its answers" {
   a = map_a()
   b = a.renumber(240, 309, 1000)
@@ -62,16 +64,14 @@ fn landing(address: Int, moved: AddressRange, staying: AddressRange) -> Renumber
   :overlap(Landing { address, moved, staying })
 }
 
-fn renumber_refusal(map: ZoneMap, first: Int, last: Int, offset: Int) -> RenumberRefusal {
-  _ = map.renumber(first, last, offset) catch refusal { return refusal }
-  panic("the renumbering was accepted")
-}
-
 test "a range may not land on one that stays, even if they have the same zone" {
   a = map_a()
-  expect renumber_refusal(a, 200, 249, 51) == landing(300, span(251, 300, 7), span(300, 349, 2))
-  expect renumber_refusal(a, 200, 249, 120) == landing(320, span(320, 369, 7), span(300, 349, 2))
-  expect renumber_refusal(a, 200, 249, -1) == landing(199, span(199, 248, 7), span(100, 199, 7))
+  expect refusal_of(() => a.renumber(200, 249, 51))
+    == landing(300, span(251, 300, 7), span(300, 349, 2))
+  expect refusal_of(() => a.renumber(200, 249, 120))
+    == landing(320, span(320, 369, 7), span(300, 349, 2))
+  expect refusal_of(() => a.renumber(200, 249, -1))
+    == landing(199, span(199, 248, 7), span(100, 199, 7))
 }
 
 test "going off the line is reported before landing on a range" {
@@ -82,13 +82,13 @@ test "going off the line is reported before landing on a range" {
 
 test "a refused renumbering prints as one line" {
   a = map_a()
-  expect "{renumber_refusal(a, 120, 110, 1000)}" == "the block ends before it starts"
-  expect "{renumber_refusal(a, 250, 299, 1000)}" == "the block has no address with a zone"
+  expect "{refusal_of(() => a.renumber(120, 110, 1000))}" == "the block ends before it starts"
+  expect "{refusal_of(() => a.renumber(250, 299, 1000))}" == "the block has no address with a zone"
   expect "{RenumberRefusal.below_lowest}"
     == "an address with a zone would go below the lowest possible address"
-  expect "{renumber_refusal(a, 350, 399, highest)}"
+  expect "{refusal_of(() => a.renumber(350, 399, highest))}"
     == "an address with a zone would go above the highest possible address"
-  expect "{renumber_refusal(a, 200, 249, 60)}"
+  expect "{refusal_of(() => a.renumber(200, 249, 60))}"
     == "a renumbered range (260 to 309, zone 7) and one that stays (300 to 349, zone 2) would both cover address 300"
 }
 
@@ -137,7 +137,7 @@ test "a renumbering agrees with a model of each address" (model: Model, from: u8
       for offset in model_offsets {
         match plainly_renumbered(singles, first, last, offset) {
           :renumbered(after) => expect map.renumber(first, last, offset).list() == joined(after)
-          :refused(refusal) => expect renumber_refusal(map, first, last, offset) == refusal
+          :refused(refusal) => expect refusal_of(() => map.renumber(first, last, offset)) == refusal
         }
       }
     }

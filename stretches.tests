@@ -1,5 +1,4 @@
-const lowest = Int.min_value()
-const highest = Int.max_value()
+import ./helpers { highest, lowest }
 
 test "a gap gets a stretch of its own, and ranges that touch have none between them" {
   stretches = Stretches.of(

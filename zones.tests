@@ -1,24 +1,10 @@
 // The helpers and slow models that the tests of this module's parts share. Each part has its tests
 // beside it.
-
-const lowest = Int.min_value()
-const highest = Int.max_value()
-
-fn span(first: Int, last: Int, zone: Zone) -> AddressRange { AddressRange { first, last, zone } }
+import ./helpers { highest, lowest, span }
 
 fn run(first: Int, last: Int, before: Zone?, after: Zone?) -> Difference {
   Difference { first, last, before, after }
 }
-
-fn opening(first: Int, last: Int, zone: Zone) -> Change {
-  Change { first, last, action: :open(zone) }
-}
-
-fn moving(first: Int, last: Int, zone: Zone) -> Change {
-  Change { first, last, action: :move(zone) }
-}
-
-fn withdrawing(first: Int, last: Int) -> Change { Change { first, last, action: :withdraw } }
 
 // Returns the map that a caller gets. A few ranges would never get pages, so they're given some
 // too.
