@@ -1,7 +1,7 @@
 import ./helpers { highest, lowest, moving, opening, refusal_of, span, withdrawing }
 
 test "an empty list of changes is accepted, and changes nothing" {
-  a = map_a()
+  a = sample_map()
   expect a.amend([]).list() == a.list()
   expect a.compare(a.amend([])).is_empty()
 }
@@ -10,7 +10,7 @@ test "changes cut ranges and cross gaps, in any order, and the old map keeps its
   var changes: List<Change> = [moving(240, 309, 5), withdrawing(150, 159), opening(400, 449, 0)]
   changes.swap(0, each(0, 1, 2))
   changes.swap(1, each(1, 2))
-  a = map_a()
+  a = sample_map()
   b = a.amend(changes)
   expect b.list() == [
     span(100, 149, 7),
@@ -36,7 +36,7 @@ test "changes cut ranges and cross gaps, in any order, and the old map keeps its
 }
 
 test "a move leaves gaps as they are, and may cover addresses that are in its zone already" {
-  a = map_a()
+  a = sample_map()
   moved = a.amend([moving(0, 999, 2)])
   expect moved.list() == [span(100, 249, 2), span(300, 399, 2)]
   expect a.compare(moved) == [run(100, 249, 7, 2), run(350, 399, 0, 2)]
@@ -53,7 +53,7 @@ test "a refusal gives every faulty change once, and prints a line for each" {
     opening(600, 699, 3),
   ]
 
-  a = map_a()
+  a = sample_map()
   refusal = refusal_of(() => a.amend(changes))
   expect refusal.faults == [
     Fault { index: 0, reason: :has_zone(ZonedAddress { address: 300, zone: 2 }) },
@@ -74,7 +74,7 @@ test "a refusal gives every faulty change once, and prints a line for each" {
 
 test "sharing an address is reported before what the map has there" {
   changes = [withdrawing(100, 399), opening(110, 119, 1), moving(260, 269, 1)]
-  a = map_a()
+  a = sample_map()
   expect "{refusal_of(() => a.amend(changes))}".lines() == [
     "change 0 shares address 110 with change 1",
     "change 1 shares address 110 with change 0",
@@ -84,7 +84,7 @@ test "sharing an address is reported before what the map has there" {
 
 test "changes may name every address, or just the extreme ones" {
   zone = u32.max_value()
-  full = every_layout([])[each(0, 1)].amend([opening(lowest, highest, zone)])
+  full = map_in_each_layout([]).amend([opening(lowest, highest, zone)])
   expect full.list() == [span(lowest, highest, zone)]
 
   cut = full.amend([withdrawing(lowest, lowest), withdrawing(0, 0), withdrawing(highest, highest)])
@@ -92,7 +92,7 @@ test "changes may name every address, or just the extreme ones" {
 }
 
 test "a zone is found beyond a gap that the pages cut at their blocks" {
-  map = every_layout([span(0, 9, 1), span(1 << 50, 1 << 50, 2)])[each(0, 1)]
+  map = map_in_each_layout([span(0, 9, 1), span(1 << 50, 1 << 50, 2)])
   refusal = refusal_of(() => map.amend([opening(10, highest, 3), moving(lowest, -1, 3)]))
   expect "{refusal}".lines() == [
     "change 0 opens address {1 << 50}, which is in zone 2",
@@ -152,35 +152,42 @@ fn plainly_amended(start: Int, answers: [Zone?], changes: [Change]) -> List<Zone
   amended
 }
 
-// Expects the model's refusal if any change is faulty, and returns the changes that aren't.
-fn sound_changes(map: ZoneMap, start: Int, answers: [Zone?], changes: [Change]) -> List<Change> {
-  var sound = List<Change>(), expected = List<List<Fault>>()
+// Returns the changes in which the model finds no fault.
+fn sound_changes(start: Int, answers: [Zone?], changes: [Change]) -> List<Change> {
+  var sound = List<Change>()
   for index, change in changes {
-    allowed = plain_faults(start, answers, changes, index)
-    if allowed.is_empty() { sound.push(change) } else { expected.push(allowed) }
-  }
-
-  if not expected.is_empty() {
-    faults = refusal_of(() => map.amend(changes)).faults
-    expect faults.size == expected.size
-    for i, fault in faults { expect expected[i].has(fault) }
+    if plain_faults(start, answers, changes, index).is_empty() { sound.push(change) }
   }
 
   sound
 }
 
+// If the model finds any change faulty, expects a refusal with just the faults that it finds.
+fn expect_faults_refused(map: ZoneMap, start: Int, answers: [Zone?], changes: [Change]) {
+  expected = List
+    .filled_by(changes.size, index => plain_faults(start, answers, changes, index))
+    .filter(allowed => not allowed.is_empty())
+  if expected.is_empty() { return }
+
+  faults = refusal_of(() => map.amend(changes)).faults
+  expect faults.size == expected.size
+  for i, fault in faults { expect expected[i].has(fault) }
+}
+
 test "amendments agree with a model of each address" (model: Model, days: List<[Draft; 4]>) {
   start = model_starts[each(0..model_starts.size)]
   var answers = model.map(answer => answer.zone)
-  var map = every_layout(single_addresses(start, answers))[each(0, 1)]
+  var map = map_in_each_layout(single_addresses(start, answers))
   for drafts in days {
     changes = drafts.map(draft => {
       change = draft.change()
       Change { ..change, first: start + change.first, last: start + change.last }
     })
 
+    expect_faults_refused(map, start, answers, changes)
+
     // One round of corrections is enough, so the list is accepted without its faulty changes.
-    sound = sound_changes(map, start, answers, changes)
+    sound = sound_changes(start, answers, changes)
     amended = map.amend(sound)
     after = plainly_amended(start, answers, sound)
     expect amended.find_all(List.filled_by(model_size, i => start + i)) == after
@@ -193,17 +200,13 @@ test "amendments agree with a model of each address" (model: Model, days: List<[
 
 test "a hundred thousand ranges are amended by as many changes, or by one wide one" {
   set_time_limit(120s)
-  starts = List.filled_by(100_000, i => 10_000_000_000 + 100 * i)
-  zones = List.filled_by(starts.size, i => Zone(i % 5000))
-  map = ZoneMap.new(List.filled_by(starts.size, i => span(starts[i], starts[i] + 49, zones[i])))
+  ranges = full_size_ranges()
+  map = ZoneMap.new(ranges)
 
-  filled =
-    map.amend(List.filled_by(starts.size, i => opening(starts[i] + 50, starts[i] + 99, zones[i])))
-
-  expect filled.list()
-    == List.filled_by(starts.size, i => span(starts[i], starts[i] + 99, zones[i]))
+  filled = map.amend(ranges.map(range => opening(range.first + 50, range.first + 99, range.zone)))
+  expect filled.list() == ranges.map(range => span(range.first, range.first + 99, range.zone))
   expect map.compare(filled)
-    == List.filled_by(starts.size, i => run(starts[i] + 50, starts[i] + 99, none, zones[i]))
+    == ranges.map(range => run(range.first + 50, range.first + 99, none, range.zone))
 
   expect map.amend([withdrawing(10_000_000_025, 10_009_999_924)]).list()
     == [span(10_000_000_000, 10_000_000_024, 0), span(10_009_999_925, 10_009_999_949, 4999)]

@@ -1,8 +1,8 @@
 import ./helpers { highest, lowest, span }
 
 test "maps with the same answers have no differences, however their ranges were cut" {
-  before = every_layout(table_a)[each(0, 1)]
-  expect before.compare(every_layout(before.list())[each(0, 1)]).is_empty()
+  before = map_in_each_layout(sample_ranges)
+  expect before.compare(map_in_each_layout(before.list())).is_empty()
 }
 
 test "runs that touch are one only if both of their answers are the same" {
@@ -18,8 +18,8 @@ test "runs that touch are one only if both of their answers are the same" {
 }
 
 test "a run may take in every address" {
-  empty = every_layout([])[each(0, 1)]
-  full = every_layout([span(lowest, highest, u32.max_value())])[each(0, 1)]
+  empty = map_in_each_layout([])
+  full = map_in_each_layout([span(lowest, highest, u32.max_value())])
   expect empty.compare(full) == [run(lowest, highest, none, u32.max_value())]
   expect full.compare(empty) == [run(lowest, highest, u32.max_value(), none)]
 }
@@ -28,9 +28,9 @@ test "a comparison agrees with one of each address in turn" (was: Model, now: Mo
   before = was.map(answer => answer.zone)
   after = now.map(answer => answer.zone)
   for start in model_starts {
-    for old_map in every_layout(single_addresses(start, before)) {
+    for old_map in all_layouts(single_addresses(start, before)) {
       expect old_map.list() == joined(single_addresses(start, before))
-      for new_map in every_layout(joined(single_addresses(start, after))) {
+      for new_map in all_layouts(joined(single_addresses(start, after))) {
         expect old_map.compare(new_map) == plain_differences(start, before, after)
       }
     }

@@ -31,7 +31,7 @@ fn expect_same_as_binary_search(sorted: [AddressRange], edit rng: random.Rng) {
   var addresses = telling_addresses(sorted)
   rng.shuffle(edit addresses)
   expected = addresses.map(address => binary_search(sorted, address))
-  for map in every_layout(shuffled) {
+  for map in all_layouts(shuffled) {
     expect addresses.map(address => map.find(address)) == expected
     expect map.find_all(addresses) == expected
     expect map.list() == joined(sorted)
@@ -58,7 +58,7 @@ test "it agrees with a binary search, however full the last node is" {
   var rng = random.new(1)
   for count in 0..=150 {
     ranges = made_up_ranges(count, edit rng)
-    expect every_layout(ranges).size == 2
+    expect all_layouts(ranges).size == 2
     expect_same_as_binary_search(ranges, edit rng)
   }
 }
@@ -83,7 +83,7 @@ test "it agrees with a binary search wherever the ranges end" (ends: List<Int>, 
 }
 
 test "find_all answers every address, however many are left over from its groups" {
-  map = every_layout(List.filled_by(600, i => span(i, i, Zone(i))))[each(0, 1)]
+  map = map_in_each_layout(List.filled_by(600, i => span(i, i, Zone(i))))
   for count in 0..=2 * group_size + 1 {
     expect map.find_all(List.filled_by(count, i => i)) == List.filled_by(count, i => some(Zone(i)))
   }

@@ -1,7 +1,7 @@
 import ./helpers { highest, lowest, refusal_of, span, withdrawing }
 
 test "a renumbering moves just what's in the block, and the old map keeps its answers" {
-  a = map_a()
+  a = sample_map()
   b = a.renumber(240, 309, 1000)
   expect b.list() == [
     span(100, 239, 7),
@@ -18,7 +18,7 @@ test "a renumbering moves just what's in the block, and the old map keeps its an
 }
 
 test "a block may reuse its own old numbers" {
-  a = map_a()
+  a = sample_map()
   b = a.renumber(300, 399, 20)
   expect b.list() == [span(100, 249, 7), span(320, 369, 2), span(370, 419, 0)]
   expect a.compare(b) == [run(300, 319, 2, none), run(350, 369, 0, 2), run(400, 419, none, 0)]
@@ -26,30 +26,30 @@ test "a block may reuse its own old numbers" {
 }
 
 test "a block may take in every address, since its gaps carry nothing with them" {
-  expect map_a().renumber(lowest, highest, -200).list()
+  expect sample_map().renumber(lowest, highest, -200).list()
     == [span(-100, 49, 7), span(100, 149, 2), span(150, 199, 0)]
 }
 
 test "a renumbered range joins one that it touches and that has its zone" {
-  expect map_a().renumber(200, 249, -150).list()
+  expect sample_map().renumber(200, 249, -150).list()
     == [span(50, 199, 7), span(300, 349, 2), span(350, 399, 0)]
 }
 
 test "a range stays as it is when one of the block's gaps lands on it" {
-  map = every_layout([span(0, 9, 1), span(20, 29, 2), span(110, 119, 3)])[each(0, 1)]
+  map = map_in_each_layout([span(0, 9, 1), span(20, 29, 2), span(110, 119, 3)])
   expect map.renumber(0, 29, 100).list()
     == [span(100, 109, 1), span(110, 119, 3), span(120, 129, 2)]
 }
 
 test "a block that's backward or has no zone is refused, wherever it would go" {
   offset = each(1000, 0, lowest, highest)
-  a = map_a()
+  a = sample_map()
   expect a.renumber(120, 110, offset) fails :backward
   expect a.renumber(250, 299, offset) fails :no_zone
 }
 
 test "a range may go to either end of the line, and no farther" {
-  a = map_a()
+  a = sample_map()
   expect a.renumber(350, 399, highest - 399).list()
     == [span(100, 249, 7), span(300, 349, 2), span(highest - 49, highest, 0)]
   expect a.renumber(350, 399, highest - 398) fails :above_highest
@@ -65,7 +65,7 @@ fn landing(address: Int, moved: AddressRange, staying: AddressRange) -> Renumber
 }
 
 test "a range may not land on one that stays, even if they have the same zone" {
-  a = map_a()
+  a = sample_map()
   expect refusal_of(() => a.renumber(200, 249, 51))
     == landing(300, span(251, 300, 7), span(300, 349, 2))
   expect refusal_of(() => a.renumber(200, 249, 120))
@@ -81,7 +81,7 @@ test "going off the line is reported before landing on a range" {
 }
 
 test "a refused renumbering prints as one line" {
-  a = map_a()
+  a = sample_map()
   expect "{refusal_of(() => a.renumber(120, 110, 1000))}" == "the block ends before it starts"
   expect "{refusal_of(() => a.renumber(250, 299, 1000))}" == "the block has no address with a zone"
   expect "{RenumberRefusal.below_lowest}"
@@ -133,7 +133,7 @@ test "a renumbering agrees with a model of each address" (model: Model, from: u8
     singles = single_addresses(start, model.map(answer => answer.zone))
     first = start + from % model_size
     last = start + to % model_size
-    for map in every_layout(singles) {
+    for map in all_layouts(singles) {
       for offset in model_offsets {
         match plainly_renumbered(singles, first, last, offset) {
           :renumbered(after) => expect map.renumber(first, last, offset).list() == joined(after)
@@ -146,11 +146,7 @@ test "a renumbering agrees with a model of each address" (model: Model, from: u8
 
 test "a hundred thousand ranges are renumbered, and laid out as if built from their listing" {
   set_time_limit(120s)
-  ranges = List.filled_by(100_000, i => {
-    start = 10_000_000_000 + 100 * i
-    span(start, start + 49, Zone(i % 5000))
-  })
-
+  ranges = full_size_ranges()
   map = ZoneMap.new(ranges)
   renumbered = map.renumber(10_000_000_000, 10_009_999_999, 25)
   expected = ranges.map(range => span(range.first + 25, range.first + 74, range.zone))

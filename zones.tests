@@ -6,17 +6,34 @@ fn run(first: Int, last: Int, before: Zone?, after: Zone?) -> Difference {
   Difference { first, last, before, after }
 }
 
-// Returns the map that a caller gets. A few ranges would never get pages, so they're given some
-// too.
-fn every_layout(ranges: [AddressRange]) -> List<ZoneMap> {
+// Returns the map that a caller gets, and then one with pages if the ranges fit in a hundred. A few
+// ranges would never get pages otherwise.
+fn all_layouts(ranges: [AddressRange]) -> List<ZoneMap> {
   var maps: List<ZoneMap> = [ZoneMap.new(ranges)]
   if with_pages(ranges, address_order(ranges), 100) is some(map) { maps.push(map) }
   maps
 }
 
-const table_a = [span(300, 349, 2), span(100, 199, 7), span(350, 399, 0), span(200, 249, 7)]
+// Makes the test run twice, first on a map without pages and then on one with them. It's for fewer
+// ranges than get pages by themselves.
+fn map_in_each_layout(ranges: [AddressRange]) -> ZoneMap { all_layouts(ranges)[each(0, 1)] }
 
-fn map_a() -> ZoneMap { every_layout(table_a)[each(0, 1)] }
+// They're out of order, and have a gap, zone 0, and neighbors with the same zone and with different
+// ones.
+const sample_ranges = [span(300, 349, 2), span(100, 199, 7), span(350, 399, 0), span(200, 249, 7)]
+
+// This makes the test run in each layout too.
+fn sample_map() -> ZoneMap { map_in_each_layout(sample_ranges) }
+
+const full_size_start = 10_000_000_000
+
+// Returns a hundred thousand sorted ranges of 50 addresses, each with a gap of 50 after it.
+fn full_size_ranges() -> List<AddressRange> {
+  List.filled_by(100_000, i => {
+    first = full_size_start + 100 * i
+    span(first, first + 49, Zone(i % 5000))
+  })
+}
 
 // The plain version, which says what every answer has to be.
 fn binary_search(sorted: [AddressRange], address: Int) -> Zone? {
