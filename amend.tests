@@ -91,6 +91,13 @@ test "changes may name every address, or just the extreme ones" {
   expect cut.list() == [span(lowest + 1, -1, zone), span(1, highest - 1, zone)]
 }
 
+test "a map with everything withdrawn has nothing to renumber, and can be opened again" {
+  empty = sample_map().amend([withdrawing(lowest, highest)])
+  expect empty.list().is_empty()
+  expect empty.renumber(lowest, highest, 0) fails :no_zone
+  expect empty.amend([opening(5, 5, 0)]).find_all([4, 5, 6]) == [none, 0, none]
+}
+
 test "a zone is found beyond a gap that the pages cut at their blocks" {
   map = map_in_each_layout([span(0, 9, 1), span(1 << 50, 1 << 50, 2)])
   refusal = refusal_of(() => map.amend([opening(10, highest, 3), moving(lowest, -1, 3)]))
@@ -210,6 +217,17 @@ test "a hundred thousand ranges are amended by as many changes, or by one wide o
 
   expect map.amend([withdrawing(10_000_000_025, 10_009_999_924)]).list()
     == [span(10_000_000_000, 10_000_000_024, 0), span(10_009_999_925, 10_009_999_949, 4999)]
+}
+
+test "a large map takes a zone that's too large to be a label, and gives it up again" {
+  set_time_limit(120s)
+  start = full_size_start
+  map = ZoneMap.new(full_size_ranges())
+  moved = map.amend([moving(start + 110, start + 119, 65_535)])
+  expect moved.list().size == 100_002
+  expect [109, 110, 119, 120, 150].map(n => moved.find(start + n)) == [1, 65_535, 65_535, 1, none]
+  expect map.compare(moved) == [run(start + 110, start + 119, 1, 65_535)]
+  expect moved.amend([moving(start + 110, start + 119, 1)]).list() == map.list()
 }
 
 test "a map that's often amended is laid out just like one built from its listing" {

@@ -41,6 +41,20 @@ test "a range stays as it is when one of the block's gaps lands on it" {
     == [span(100, 109, 1), span(110, 119, 3), span(120, 129, 2)]
 }
 
+test "renumbering back takes along the ranges that the block's gaps landed on" {
+  there = sample_map().renumber(0, 249, 300)
+  expect there.list() == [span(300, 349, 2), span(350, 399, 0), span(400, 549, 7)]
+  expect there.renumber(300, 549, -300).list()
+    == [span(0, 49, 2), span(50, 99, 0), span(100, 249, 7)]
+}
+
+test "a block may take the place of a range that was withdrawn" {
+  a = sample_map()
+  b = a.amend([withdrawing(300, 349)]).renumber(200, 249, 100)
+  expect b.list() == [span(100, 199, 7), span(300, 349, 7), span(350, 399, 0)]
+  expect a.compare(b) == [run(200, 249, 7, none), run(300, 349, 2, 7)]
+}
+
 test "a block that's backward or has no zone is refused, wherever it would go" {
   offset = each(1000, 0, lowest, highest)
   a = sample_map()
@@ -72,6 +86,12 @@ test "a range may not land on one that stays, even if they have the same zone" {
     == landing(320, span(320, 369, 7), span(300, 349, 2))
   expect refusal_of(() => a.renumber(200, 249, -1))
     == landing(199, span(199, 248, 7), span(100, 199, 7))
+}
+
+test "a block may not land on the rest of the range that it was cut from" {
+  a = sample_map()
+  expect "{refusal_of(() => a.renumber(100, 149, 10))}"
+    == "a renumbered range (110 to 159, zone 7) and one that stays (150 to 249, zone 7) would both cover address 150"
 }
 
 test "going off the line is reported before landing on a range" {
@@ -153,4 +173,19 @@ test "a hundred thousand ranges are renumbered, and laid out as if built from th
   expect renumbered.list() == expected
   expect map.compare(renumbered).size == 200_000
   expect renumbered.below == ZoneMap.new(expected).below
+}
+
+test "forty distant ranges cost a large map its pages, and it still has the right answers" {
+  set_time_limit(120s)
+  start = full_size_start
+  original = ZoneMap.new(full_size_ranges())
+  var map = original
+  for k in 1..=40 {
+    map = map.renumber(start + 100 * k, start + 100 * k + 49, k * start)
+  }
+
+  expect original.below is :pages(_, _) and map.below is :stretches(_)
+  expect map.find_all([start + 100, start + 4100, 2 * start + 100]) == [none, 41, 1]
+  expect map.find_all([41 * start + 4049, 41 * start + 4050]) == [40, none]
+  expect original.compare(map).size == 80
 }
