@@ -41,17 +41,16 @@ fn with_pages(ranges: [AddressRange], order: [Int], max_pages: Size) -> ZoneMap?
   claim if result is some(map) { map.describes(ranges) }
   claim never panics
 
-  var writer = PageWriter.new(max_pages), labels = Map<Zone?, Int>()
-  are_zones_labels = ranges.all(range => range.zone < no_zone)
+  var writer = PageWriter.new(max_pages), labeler = Labeler.new(ranges)
   spec var start = Int.min_value()
   each_stretch(ranges, order, (end, zone) => {
     invariant writer.is_valid() and writer.next_address() == start
-    invariant is_numbering(labels) and (labels.size == 0 or not are_zones_labels)
-    invariant has_zones(writer, labels.keys(), are_zones_labels, ranges)
+    invariant labeler.is_valid() and every range in ranges { labeler.can_encode(range.zone) }
+    invariant has_right_labels(writer, labeler.legend, ranges)
 
     // Each stretch starts where the last one ended, and its addresses all have this zone.
     prove is_stretch(start, end, zone, ranges)
-    label = if are_zones_labels { Label(zone else no_zone) } else { number_of(zone, edit labels) }
+    label = labeler.encode(zone)
     writer.add(end, label)
     spec start = end + 1
   }) catch NoRoom(_) {
@@ -59,7 +58,7 @@ fn with_pages(ranges: [AddressRange], order: [Int], max_pages: Size) -> ZoneMap?
   }
 
   (pages, page_ends) = writer.finish()
-  ZoneMap { tree: SearchTree.new(page_ends), below: :pages(pages, labels.keys()) }
+  ZoneMap { tree: SearchTree.new(page_ends), below: :pages(pages, labeler.legend) }
 }
 
 fn without_pages(ranges: [AddressRange], order: [Int]) -> ZoneMap {
@@ -68,4 +67,15 @@ fn without_pages(ranges: [AddressRange], order: [Int]) -> ZoneMap {
 
   Stretches { ends, zones } = Stretches.of(ranges, order)
   ZoneMap { tree: SearchTree.new(ends), below: :stretches(zones) }
+}
+
+// Each address that has a label has one that stands for its zone.
+spec fn has_right_labels(writer: PageWriter, legend: Legend, ranges: [AddressRange]) -> Bool {
+  opaque
+  every address: Int {
+    if address < writer.next_address() {
+      legend.has(writer.label_at(address))
+        and is_zone_of(legend.meaning_of(writer.label_at(address)), address, ranges)
+    }
+  }
 }

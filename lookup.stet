@@ -17,7 +17,7 @@ pub simd fn ZoneMap.find(self, address: Int) -> Zone? {
 
   rank = @tree.rank(address)
   match @below {
-    :pages(pages, zones) => zone_of(pages.label_for(rank, address), zones)
+    :pages(pages, legend) => legend.decode(pages.label_for(rank, address))
     :stretches(zones) => zones[rank]
   }
 }
@@ -44,13 +44,13 @@ pub simd fn ZoneMap.find_all(self, addresses: [Int]) -> List<Zone?> {
     next_group = addresses[start + group.size..]
     @tree.rank_each(group, edit at)
     match @below {
-      :pages(pages, zones) => {
+      :pages(pages, legend) => {
         for i, address in group {
           next_group.prefetch(i)
           at[i] = pages.leaf_for(at[i], address)
         }
 
-        for i, address in group { answers[i] = zone_of(pages.label_in(at[i], address), zones) }
+        for i, address in group { answers[i] = legend.decode(pages.label_in(at[i], address)) }
       }
       :stretches(zones) => {
         for i, rank in at {

@@ -7,13 +7,14 @@
 
 pub module
 
-part build, lookup, list, compare, amend, renumber, proofs/labels
+part build, lookup, list, compare, amend, renumber
 
 import ./ranges as address_ranges {
   address_order, covers, is_address_order, is_clash, is_first_backward, is_sound, is_sound_below,
 }
 import ./changes as map_changes { change_order, is_change_order, is_sharing_of, shared_addresses }
-import ./pages { Label, NoRoom, PageWriter, Pages }
+import ./labels { Labeler, Legend }
+import ./pages { NoRoom, PageWriter, Pages }
 import ./runs {
   add_to_comparison, add_to_listing, has_address, is_comparison, is_listing, listings_are_unique,
   zone_in,
@@ -34,8 +35,6 @@ pub type Reason = map_changes.Reason
 pub type SharedAddress = map_changes.SharedAddress
 pub type ZonedAddress = map_changes.ZonedAddress
 
-const no_zone = Label.max_value()
-
 pub type ZoneMap { tree: SearchTree, below: Below }
   // Every address leads to a page or a stretch, and on to an answer.
   claim @tree.keys.last() == Int.max_value()
@@ -43,17 +42,15 @@ pub type ZoneMap { tree: SearchTree, below: Below }
 
 // What the tree's ranks stand for.
 type Below =
-  // A rank is a page. A label is a zone or `no_zone`, and the list is empty, unless some zone is
-  // too large for that. Then a label is an index in the list.
-  | pages(Pages, List<Zone?>)
+  // A rank is a page, which gives each of its addresses a label.
+  | pages(Pages, Legend)
   // A rank is a stretch, and an index in the list.
   | stretches(List<Zone?>)
 
 spec fn Below.has_answers(self, ends: [Int]) -> Bool {
   match self {
-    :pages(pages, zones) => pages.count() == ends.size and every address: Int {
-      zones.size == 0 or pages.label_at(rank_of(address, ends), address) < zones.size
-    }
+    :pages(pages, legend) => pages.count() == ends.size
+      and every address: Int { legend.has(pages.label_at(rank_of(address, ends), address)) }
     :stretches(zones) => zones.size == ends.size
   }
 }
@@ -62,38 +59,11 @@ spec fn Below.has_answers(self, ends: [Int]) -> Bool {
 spec fn ZoneMap.zone_at(self, address: Int) -> Zone? {
   rank = rank_of(address, @tree.keys)
   match @below {
-    :pages(pages, zones) => meaning_of(pages.label_at(rank, address), zones)
+    :pages(pages, legend) => legend.meaning_of(pages.label_at(rank, address))
     :stretches(zones) => if rank < zones.size { zones[rank] } else { none }
   }
 }
 
-// What `zone_of` returns, with a value for every label.
-spec fn meaning_of(label: Label, zones: [Zone?]) -> Zone? {
-  if label < zones.size { zones[label] } else if label == no_zone { none } else { Zone(label) }
-}
-
 spec fn ZoneMap.describes(self, ranges: [AddressRange]) -> Bool {
   every address: Int { is_zone_of(@zone_at(address), address, ranges) }
-}
-
-// Returns the zone's index among the keys of `labels`, and adds it there if it's new.
-inline fn number_of(zone: Zone?, edit labels: Map<Zone?, Int>) -> Label fails NoRoom {
-  proved require is_numbering(labels)
-  claim if succeeds {
-    is_numbering(labels) and (old labels).keys().is_prefix_of(labels.keys())
-  }
-
-  claim if succeeds { result < labels.size and labels.keys()[result] == zone }
-  claim never panics
-
-  Label.of(labels.get_or_insert(zone, labels.size)) else fail NoRoom {}
-}
-
-inline fn zone_of(label: Label, zones: [Zone?]) -> Zone? {
-  if zones.is_empty() {
-    // Written this way, it has no branch for the processor to mispredict at uncovered addresses.
-    if label == no_zone { none } else { Zone(label) }
-  } else {
-    zones[label]
-  }
 }
