@@ -49,8 +49,7 @@ pub fn ZoneMap.amend(self, changes: [Change]) -> ZoneMap fails AmendRefusal {
     prove not changes[order[i]].names(changes[order[j]].first)
   }
 
-  // It's built afresh from its listing, so no amendment leaves anything behind to slow a lookup.
-  ZoneMap.new(@listing_after(changes, order)) catch Refusal(_) { panic("a listing is sound") }
+  from_listing(@listing_after(changes, order))
 }
 
 fn ZoneMap.faults_in(self, changes: [Change], order: [Int]) -> List<Fault> {

@@ -35,6 +35,17 @@ pub fn ZoneMap.new(ranges: [AddressRange]) -> ZoneMap fails Refusal {
   with_pages(ranges, order, ranges.size / ranges_per_page) else without_pages(ranges, order)
 }
 
+// Builds an amended or renumbered map afresh, so that no change leaves anything behind to slow a
+// lookup.
+fn from_listing(listing: [AddressRange]) -> ZoneMap {
+  proved require is_listing(listing)
+  claim every address: Int { result.find(address) == zone_in(listing, address) }
+  claim never panics
+  claim terminates
+
+  ZoneMap.new(listing) catch Refusal(_) { panic("a listing had a backward range or an overlap") }
+}
+
 // Returns none if the ranges don't fit in that many pages, or there are more zones than labels.
 fn with_pages(ranges: [AddressRange], order: [Int], max_pages: Size) -> ZoneMap? {
   proved require is_address_order(order, ranges) and max_pages <= 1 << 48

@@ -13,10 +13,14 @@ pub type Refusal =
   | backward(ListedRange)              // Its last address is below its first.
   | overlap(ListedRange, ListedRange)  // The first of these starts no later than the second.
 
+// A range as every refusal prints it. Making this its `Shown` text would change how callers' own
+// ranges print.
+pub fn range_text(range: AddressRange) -> Text {
+  "{range.first} to {range.last}, zone {range.zone}"
+}
+
 ListedRange is Shown {
-  fn text(self) -> Text {
-    "range {@index} ({@range.first} to {@range.last}, zone {@range.zone})"
-  }
+  fn text(self) -> Text { "range {@index} ({range_text(@range)})" }
 }
 
 Refusal is Shown {

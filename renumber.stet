@@ -21,8 +21,8 @@ RenumberRefusal is Shown {
       :below_lowest => "an address with a zone would go below the lowest possible address"
       :above_highest => "an address with a zone would go above the highest possible address"
       :overlap(Landing { address, moved, staying }) => {
-        "a renumbered range ({moved.first} to {moved.last}, zone {moved.zone})"
-          + " and one that stays ({staying.first} to {staying.last}, zone {staying.zone})"
+        "a renumbered range ({range_text(moved)})"
+          + " and one that stays ({range_text(staying)})"
           + " would both cover address {address}"
       }
     }
@@ -116,9 +116,7 @@ pub fn ZoneMap.renumber(self, first: Int, last: Int, offset: Int) -> ZoneMap fai
 
   moved = shifted(block, offset)
   staying = @list_outside(first, last)
-
-  // It's built afresh, so no renumbering leaves anything behind to slow a lookup.
-  ZoneMap.new(merged(moved, staying)) catch Refusal(_) { panic("a listing is sound") }
+  from_listing(merged(moved, staying))
 }
 
 // Returns a listing at its new numbers, unless any of them isn't a possible address.
