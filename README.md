@@ -154,7 +154,7 @@ That times a depot's day: one map of a hundred thousand ranges, and ten million 
 
 bench/main.stet times both calls beside a plain binary search, which takes five to seven times as long as `find` on a map with pages. The package starts no threads. They made `find_all` a little faster, and the whole day slower.
 
-bench/amend.stet times the other jobs, with a hundred thousand ranges and as many changes. Listing takes about 15 ms, comparing 15 to 25 ms, amending 15 to 55 ms and renumbering 15 to 30 ms, refused or not.
+bench/upkeep.stet times the other jobs, with a hundred thousand ranges and as many changes. Listing takes about 15 ms, comparing 15 to 25 ms, amending 15 to 55 ms and renumbering 15 to 30 ms, refused or not.
 
 ## What's proved
 These are claims on the calls in zones.stet, amend.stet and renumber.stet. They hold for any number of ranges and for every address, with or without pages, and with zones of any size. Those about a refusal cover the fields that a program reads. How it prints is only tested.
@@ -180,8 +180,8 @@ The longer steps are in proofs/. tree.stet there follows a search down the upper
 
 ## What's only tested
 - **That each node takes a vector comparison.** test/vectors.py reads the machine code of `find` and `find_all`, and fails unless each kind of node is compared whole and then counted, in the code for AVX-512, AVX2 and SSE. It's skipped on processors other than x86-64, so nothing checks the code for arm64 or Wasm. A `--dev` build and JavaScript use no vectors.
-- **Speed, and the answers of the optimized build.** test/full_size.sh compares ten million answers with a binary search's for each layout, with and without AVX-512, so it only runs the code for SSE on a processor that has no AVX2. It fails if they take over five seconds, or if in four tries they're never twice as fast as that search. It also runs bench/edges.stet both ways, which compares the answers for negative and extreme addresses, small maps and short lists.
-- **That amending, renumbering, listing and comparing each take under a second.** test/full_size.sh runs bench/amend.stet, for five shapes of map, with narrow, wide and refused changes, and wide and refused renumberings.
+- **Speed, and the answers of the optimized build.** test/full_size.sh compares ten million answers with a binary search's for each layout, with and without AVX-512, so it only runs the code for SSE on a processor that has no AVX2. It fails if they take over five seconds, or if in four tries they're never twice as fast as that search. It also runs checks/edges.stet both ways, which compares the answers for negative and extreme addresses, small maps and short lists.
+- **That amending, renumbering, listing and comparing each take under a second.** test/full_size.sh runs bench/upkeep.stet, for five shapes of map, with narrow, wide and refused changes, and wide and refused renumberings.
 - **That an amended or renumbered map's lookups are as fast as a new one's.** A test checks that its pages or stretches are those of a map built from its listing. The lookups aren't timed again.
 - **Which maps get pages.** The answers are proved either way, so this only affects speed and memory.
 - **A refusal's printed text,** including the numbers in it, and that the two ranges in a renumbering's overlap are cut only at the block's ends.

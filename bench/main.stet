@@ -3,6 +3,7 @@
 // lookups take too long or aren't clearly faster than the binary search.
 import random
 import zones { AddressRange, Zone, ZoneMap }
+import /checks/plain { binary_search }
 
 const range_count = 100_000
 const lookup_count = 10_000_000
@@ -44,11 +45,6 @@ fn made_up_address(ranges: [AddressRange], edit rng: random.Rng) -> Int {
 
   range = ranges[rng.below(ranges.size)]
   [range.first - 1, range.first, range.last, range.last + 1][rng.below(4)]
-}
-
-fn binary_search(sorted: [AddressRange], address: Int) -> Zone? {
-  range = try sorted.get(sorted.partition_point(each => each.last < address))
-  if range.first <= address { range.zone } else { none }
 }
 
 data Run { answers: List<Zone?>, time: Duration }

@@ -11,6 +11,6 @@ check() {
 }
 
 mkdir -p tmp
-check bench/edges.stet tmp/edges
+check checks/edges.stet tmp/edges
 check bench/main.stet tmp/bench
-check bench/amend.stet tmp/amend
+check bench/upkeep.stet tmp/upkeep

@@ -3,6 +3,7 @@
 // its sign, and at both ends of the line. test/full_size.sh runs it.
 import random
 import zones { AddressRange, Zone, ZoneMap }
+import ./plain { binary_search }
 
 const lowest = Int.min_value()
 const highest = Int.max_value()
@@ -50,11 +51,6 @@ fn telling_addresses(ranges: [AddressRange]) -> List<Int> {
   }
 
   addresses
-}
-
-fn binary_search(sorted: [AddressRange], address: Int) -> Zone? {
-  range = try sorted.get(sorted.partition_point(each => each.last < address))
-  if range.first <= address { range.zone } else { none }
 }
 
 fn agrees(shape: Shape, edit rng: random.Rng) -> Bool {

@@ -1,5 +1,6 @@
-// Times amending, listing, comparing and renumbering, with a hundred thousand ranges and as many
-// changes. It fails if a job takes a second, or if the optimized build gives a wrong answer.
+// Times the four jobs of a map's upkeep: amending, renumbering, listing and comparing. It uses a
+// hundred thousand ranges and as many changes, and fails if a job takes a second, or if the
+// optimized build gives a wrong answer.
 import random
 import zones { AddressRange, Change, Zone, ZoneMap }
 
@@ -52,37 +53,47 @@ fn check_all_refused(name: Str, map: ZoneMap, changes: [Change]) {
     panic("faulty changes were accepted")
   })
 
-  check(text.lines().size == count)
+  check("{name}: the number of faults", text.lines().size == count)
 }
 
-fn check(is_right: Bool) {
-  if not is_right { panic("an answer is wrong") }
+// It's a failure, which `main` logs, since an optimized build doesn't print the values in a panic.
+data WrongAnswer { name: Text }
+
+fn check(answer_name: Str, is_right: Bool) {
+  if not is_right { fail WrongAnswer { name: answer_name } }
 }
 
 fn run_jobs(shape: Shape) {
   Console.print(shape.name)
   ranges = List.filled_by(count, i => shape.range(i, 0, 2))
   map = ZoneMap.new(ranges)
-  check(timed("list", () => map.list()) == ranges)
+  check("the listing", timed("list", () => map.list()) == ranges)
 
   openings = shuffled_changes(i => {
     Change { first: shape.at(i, 2), last: shape.at(i, 4) - 1, action: :open(shape.zone(i)) }
   })
 
   filled = accepted("open every gap", map, openings)
-  check(filled.list() == List.filled_by(count, i => shape.range(i, 0, 4)))
-  check(timed("compare", () => map.compare(filled)).size == count)
+  check(
+    "the listing after opening every gap",
+    filled.list() == List.filled_by(count, i => shape.range(i, 0, 4)),
+  )
+  check("the number of differences", timed("compare", () => map.compare(filled)).size == count)
 
   cuts = shuffled_changes(i => {
     Change { first: shape.at(i, 1), last: shape.at(i, 3) - 1, action: :withdraw }
   })
 
-  check(accepted("cut every range", filled, cuts).list().size == 2 * count)
+  check(
+    "the number of ranges after cutting each",
+    accepted("cut every range", filled, cuts).list().size == 2 * count,
+  )
 
   everything = Change { first: Int.min_value(), last: Int.max_value(), action: :move(7) }
   check(
+    "the listing after moving everything",
     accepted("move everything", map, [everything]).list()
-      == ranges.map(range => AddressRange { ..range, zone: 7 })
+      == ranges.map(range => AddressRange { ..range, zone: 7 }),
   )
 
   check_all_refused("refuse openings", filled, openings)
@@ -101,20 +112,27 @@ fn renumbered(name: Str, map: ZoneMap, first: Int, last: Int, offset: Int) -> Zo
 
 fn run_renumberings(shape: Shape, map: ZoneMap) {
   all = renumbered("renumber everything", map, Int.min_value(), Int.max_value(), shape.spacing / 4)
-  check(all?.list() == List.filled_by(count, i => shape.range(i, 1, 3)))
+  check(
+    "the listing after renumbering everything",
+    all?.list() == List.filled_by(count, i => shape.range(i, 1, 3)),
+  )
 
   // The lower half goes into the gaps of the upper half.
   half = count / 2
   offset = shape.at(half, 2) - shape.start
   mixed = renumbered("renumber into gaps", map, shape.start, shape.at(half, 0) - 1, offset)
   check(
+    "a lookup after renumbering into gaps",
     mixed?.find_all(List.filled_by(half, i => shape.at(half + i, 2)))
-      == List.filled_by(half, i => some(shape.zone(i)))
+      == List.filled_by(half, i => some(shape.zone(i))),
   )
 
   // Only the highest of the block's ranges lands on another.
   last = shape.at(count - 1, 0) - 1
-  check(renumbered("refuse a renumbering", map, shape.start, last, shape.spacing) is none)
+  check(
+    "the verdict on a renumbering that overlaps",
+    renumbered("refuse a renumbering", map, shape.start, last, shape.spacing) is none,
+  )
 }
 
 fn main() {
