@@ -92,7 +92,7 @@ fn ZoneMap.lowest_zoned(self, first: Int, last: Int) -> ZonedAddress? {
   proved require first <= last
   claim match result {
     some(at) => first <= at.address <= last
-      and @zone_at(at.address) == at.zone
+      and @answer_at(at.address) == at.zone
       and @is_gap(first, at.address - 1)
     none => @is_gap(first, last)
   }
@@ -123,7 +123,7 @@ fn ZoneMap.listing_after(self, changes: [Change], order: [Int]) -> List<AddressR
   }
 
   claim is_listing(result)
-  claim every address: Int { @is_amended(zone_in(result, address), address, changes) }
+  claim every address: Int { @is_amended(listed_zone(result, address), address, changes) }
   claim never panics
   claim terminates
 
@@ -133,9 +133,9 @@ fn ZoneMap.listing_after(self, changes: [Change], order: [Int]) -> List<AddressR
     invariant every i in 0..order.size { (changes[order[i]].last < first) == (i < done) }
     invariant every address: Int {
       if address < first {
-        @is_amended(zone_in(listing, address), address, changes)
+        @is_amended(listed_zone(listing, address), address, changes)
       } else {
-        zone_in(listing, address) is none
+        listed_zone(listing, address) is none
       }
     }
 
@@ -170,7 +170,7 @@ fn answer_after(action: Action, before: Zone?) -> Zone? {
 // No address from `first` to `last` has a zone.
 spec fn ZoneMap.is_gap(self, first: Int, last: Int) -> Bool {
   every address: Int {
-    if first <= address <= last { @zone_at(address) is none }
+    if first <= address <= last { @answer_at(address) is none }
   }
 }
 
@@ -187,7 +187,7 @@ spec fn ZoneMap.is_verdict(self, verdict: Reason?, index: Int, changes: [Change]
       is_alone
         and opens
         and change.names(at.address)
-        and @zone_at(at.address) == at.zone
+        and @answer_at(at.address) == at.zone
         and @is_gap(change.first, at.address - 1)
     }
     some(:no_zone) => is_alone and not opens and @is_gap(change.first, change.last)
@@ -208,6 +208,6 @@ spec fn ZoneMap.are_all_faults(self, faults: [Fault], changes: [Change]) -> Bool
 spec fn ZoneMap.is_amended(self, answer: Zone?, address: Int, changes: [Change]) -> Bool {
   opaque
   (every change in changes {
-    if change.names(address) { answer == answer_after(change.action, @zone_at(address)) }
-  }) and (answer == @zone_at(address) or any change in changes { change.names(address) })
+    if change.names(address) { answer == answer_after(change.action, @answer_at(address)) }
+  }) and (answer == @answer_at(address) or any change in changes { change.names(address) })
 }

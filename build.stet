@@ -39,7 +39,7 @@ pub fn ZoneMap.new(ranges: [AddressRange]) -> ZoneMap fails Refusal {
 // lookup.
 fn from_listing(listing: [AddressRange]) -> ZoneMap {
   proved require is_listing(listing)
-  claim every address: Int { result.find(address) == zone_in(listing, address) }
+  claim every address: Int { result.find(address) == listed_zone(listing, address) }
   claim never panics
   claim terminates
 

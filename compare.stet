@@ -28,13 +28,13 @@ pub fn ZoneMap.compare(self, after: ZoneMap) -> List<Difference> {
     invariant every run in differences {
       every address: Int {
         if run.holds(address) {
-          @zone_at(address) == run.before and after.zone_at(address) == run.after
+          @answer_at(address) == run.before and after.answer_at(address) == run.after
         }
       }
     }
 
     invariant every address: Int {
-      if address < first and @zone_at(address) != after.zone_at(address) {
+      if address < first and @answer_at(address) != after.answer_at(address) {
         has_address(differences, address)
       }
     }

@@ -17,7 +17,7 @@ fn ZoneMap.list_between(self, low: Int, high: Int) -> List<AddressRange> {
   proved require low <= high
   claim is_listing(result)
   claim every address: Int {
-    zone_in(result, address) == if low <= address <= high { @zone_at(address) } else { none }
+    listed_zone(result, address) == if low <= address <= high { @answer_at(address) } else { none }
   }
 
   claim never panics
@@ -27,7 +27,8 @@ fn ZoneMap.list_between(self, low: Int, high: Int) -> List<AddressRange> {
   loop {
     invariant low <= first <= high
     invariant every address: Int {
-      zone_in(listing, address) == if low <= address < first { @zone_at(address) } else { none }
+      listed_zone(listing, address)
+        == if low <= address < first { @answer_at(address) } else { none }
     }
 
     decreases high - first

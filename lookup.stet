@@ -10,7 +10,7 @@ const min_group_size = 8
 
 // Returns the zone of the range that covers the address, or none if no range does.
 pub simd fn ZoneMap.find(self, address: Int) -> Zone? {
-  claim result == @zone_at(address)
+  claim result == @answer_at(address)
   claim never panics
   claim terminates
   claim never allocates
@@ -36,7 +36,7 @@ pub simd fn ZoneMap.find_all(self, addresses: [Int]) -> List<Zone?> {
     invariant found.size == addresses.size
 
     // The earlier groups have their answers.
-    invariant every i in 0..min(start, addresses.size) { found[i] == @zone_at(addresses[i]) }
+    invariant every i in 0..min(start, addresses.size) { found[i] == @answer_at(addresses[i]) }
 
     group = addresses[start..].first_items(group_size)
     edit answers = found[start..start + group.size]
@@ -50,7 +50,9 @@ pub simd fn ZoneMap.find_all(self, addresses: [Int]) -> List<Zone?> {
           at[i] = pages.leaf_for(at[i], address)
         }
 
-        for i, address in group { answers[i] = legend.decode(pages.label_in(at[i], address)) }
+        for i, address in group {
+          answers[i] = legend.decode(pages.search_leaf(at[i], address))
+        }
       }
       :stretches(zones) => {
         for i, rank in at {
@@ -69,7 +71,7 @@ pub simd fn ZoneMap.find_all(self, addresses: [Int]) -> List<Zone?> {
 simd fn ZoneMap.stretch_end(self, address: Int) -> Int {
   claim address <= result
   claim every other: Int {
-    if address <= other <= result { @zone_at(other) == @zone_at(address) }
+    if address <= other <= result { @answer_at(other) == @answer_at(address) }
   }
 
   claim never panics

@@ -67,7 +67,7 @@ pub inline fn Pages.label_for(self, page: Int, address: Int) -> Label {
   claim result == @label_at(page, address)
   claim never panics
 
-  @label_in(@leaf_for(page, address), address)
+  @search_leaf(@leaf_for(page, address), address)
 }
 
 // Returns the index of the leaf for an address that's in this page. Call it from a `simd fn`.
@@ -83,7 +83,7 @@ pub inline fn Pages.leaf_for(self, page: Int, address: Int) -> Int {
 }
 
 // Returns the label of an address that's in this leaf. Call it from a `simd fn`.
-pub inline fn Pages.label_in(self, leaf_index: Int, address: Int) -> Label {
+pub inline fn Pages.search_leaf(self, leaf_index: Int, address: Int) -> Label {
   spec page = leaf_index / leaves_per_page
 
   proved require @is_leaf_for(leaf_index, page, address)
@@ -293,10 +293,10 @@ inline fn PageWriter.fill_cell(edit self, key: i32, label: Label) -> Bool {
 inline fn set_key(edit leaf: Leaf, slot: Int, key: i32) {
   proved require 0 <= slot < leaf_width
   claim every k in 0..leaf_width {
-    key_in(leaf, k) == if k == slot { key } else { key_in(old leaf, k) }
+    slot_key(leaf, k) == if k == slot { key } else { slot_key(old leaf, k) }
   }
 
-  claim every k in 0..leaf_size { label_in(leaf, k) == label_in(old leaf, k) }
+  claim every k in 0..leaf_size { slot_label(leaf, k) == slot_label(old leaf, k) }
 
   leaf.store_le32(4 * slot, u32.wrap(key))
 }
@@ -304,10 +304,10 @@ inline fn set_key(edit leaf: Leaf, slot: Int, key: i32) {
 inline fn set_label(edit leaf: Leaf, slot: Int, label: Label) {
   proved require 0 <= slot < leaf_size
   claim every k in 0..leaf_size {
-    label_in(leaf, k) == if k == slot { label } else { label_in(old leaf, k) }
+    slot_label(leaf, k) == if k == slot { label } else { slot_label(old leaf, k) }
   }
 
-  claim every k in 0..leaf_width { key_in(leaf, k) == key_in(old leaf, k) }
+  claim every k in 0..leaf_width { slot_key(leaf, k) == slot_key(old leaf, k) }
 
   leaf.store_le16(labels_at + 2 * slot, label)
 }

@@ -1,4 +1,4 @@
-// Moves the ranges in a block of addresses to new numbers.
+// Gives the ranges in a block of addresses new numbers.
 part of zones
 
 // A renumbering is refused for the first of these that applies.
@@ -36,11 +36,11 @@ pub fn ZoneMap.renumber(self, first: Int, last: Int, offset: Int) -> ZoneMap fai
   claim (fails RenumberRefusal.backward) == (last < first)
   claim (fails RenumberRefusal.no_zone) == (first <= last and @is_gap(first, last))
   claim (fails RenumberRefusal.below_lowest) == any address: Int {
-    @moves(address, first, last) and address + offset < Int.min_value()
+    @is_renumbered(address, first, last) and address + offset < Int.min_value()
   }
 
   claim (fails RenumberRefusal.above_highest) == any address: Int {
-    @moves(address, first, last) and address + offset > Int.max_value()
+    @is_renumbered(address, first, last) and address + offset > Int.max_value()
   }
 
   // An overlap names two ranges that are really there, and the lowest address that any two share.
@@ -51,7 +51,8 @@ pub fn ZoneMap.renumber(self, first: Int, last: Int, offset: Int) -> ZoneMap fai
   claim if fails RenumberRefusal.overlap(at) {
     every address: Int {
       if covers(at.moved, address) {
-        @moves(address - offset, first, last) and @zone_at(address - offset) == at.moved.zone
+        @is_renumbered(address - offset, first, last)
+          and @answer_at(address - offset) == at.moved.zone
       }
     }
   }
@@ -59,14 +60,14 @@ pub fn ZoneMap.renumber(self, first: Int, last: Int, offset: Int) -> ZoneMap fai
   claim if fails RenumberRefusal.overlap(at) {
     every address: Int {
       if covers(at.staying, address) {
-        @stays(address, first, last) and @zone_at(address) == at.staying.zone
+        @stays(address, first, last) and @answer_at(address) == at.staying.zone
       }
     }
   }
 
   claim if fails RenumberRefusal.overlap(at) {
     every address: Int {
-      if @stays(address, first, last) and @moves(address - offset, first, last) {
+      if @stays(address, first, last) and @is_renumbered(address - offset, first, last) {
         at.address <= address
       }
     }
@@ -75,7 +76,7 @@ pub fn ZoneMap.renumber(self, first: Int, last: Int, offset: Int) -> ZoneMap fai
   // Each address of the block that had a zone has that zone at its new number.
   claim if succeeds {
     every address: Int {
-      if @moves(address, first, last) { result.find(address + offset) == @find(address) }
+      if @is_renumbered(address, first, last) { result.find(address + offset) == @find(address) }
     }
   }
 
@@ -83,7 +84,7 @@ pub fn ZoneMap.renumber(self, first: Int, last: Int, offset: Int) -> ZoneMap fai
   claim if succeeds {
     every address: Int {
       if @stays(address, first, last) {
-        result.find(address) == @find(address) and not @moves(address - offset, first, last)
+        result.find(address) == @find(address) and not @is_renumbered(address - offset, first, last)
       }
     }
   }
@@ -92,7 +93,7 @@ pub fn ZoneMap.renumber(self, first: Int, last: Int, offset: Int) -> ZoneMap fai
   claim if succeeds {
     every address: Int {
       @stays(address, first, last)
-        or @moves(address - offset, first, last)
+        or @is_renumbered(address - offset, first, last)
         or result.find(address) is none
     }
   }
@@ -107,12 +108,12 @@ pub fn ZoneMap.renumber(self, first: Int, last: Int, offset: Int) -> ZoneMap fai
 
   // Each range's ends have a zone, so they're the addresses that a refusal is about.
   prove every range in block {
-    @moves(range.first, first, last) and @moves(range.last, first, last)
+    @is_renumbered(range.first, first, last) and @is_renumbered(range.last, first, last)
   } by {
-    prove zone_in(block, range.first) is not none and zone_in(block, range.last) is not none
+    prove listed_zone(block, range.first) is not none and listed_zone(block, range.last) is not none
   }
 
-  prove @moves(block[0].first, first, last)
+  prove @is_renumbered(block[0].first, first, last)
 
   moved = shifted(block, offset)
   staying = @list_outside(first, last)
@@ -125,7 +126,7 @@ fn shifted(listing: [AddressRange], offset: Int) -> List<AddressRange> fails Ren
   claim if succeeds { is_listing(result) }
   claim if succeeds {
     every address: Int {
-      zone_in(result, address) == zone_in(listing, address - offset)
+      listed_zone(result, address) == listed_zone(listing, address - offset)
     }
   }
 
@@ -144,7 +145,8 @@ fn ZoneMap.list_outside(self, first: Int, last: Int) -> List<AddressRange> {
   proved require first <= last
   claim is_listing(result)
   claim every address: Int {
-    zone_in(result, address) == if first <= address <= last { none } else { @zone_at(address) }
+    listed_zone(result, address)
+      == if first <= address <= last { none } else { @answer_at(address) }
   }
 
   var listing = List<AddressRange>()
@@ -164,8 +166,8 @@ fn merged(moved: [AddressRange], staying: [AddressRange]) -> List<AddressRange>
       and covers(at.moved, at.address)
       and covers(at.staying, at.address)
       and every address: Int {
-        zone_in(moved, address) is none
-          or zone_in(staying, address) is none
+        listed_zone(moved, address) is none
+          or listed_zone(staying, address) is none
           or at.address <= address
       }
   }
@@ -202,19 +204,20 @@ fn merged(moved: [AddressRange], staying: [AddressRange]) -> List<AddressRange>
 }
 
 // The address has a zone, and is in the block.
-spec fn ZoneMap.moves(self, address: Int, first: Int, last: Int) -> Bool {
-  first <= address <= last and @zone_at(address) is not none
+spec fn ZoneMap.is_renumbered(self, address: Int, first: Int, last: Int) -> Bool {
+  first <= address <= last and @answer_at(address) is not none
 }
 
 // The address has a zone, and is outside the block.
 spec fn ZoneMap.stays(self, address: Int, first: Int, last: Int) -> Bool {
-  (address < first or last < address) and @zone_at(address) is not none
+  (address < first or last < address) and @answer_at(address) is not none
 }
 
 // The two parts share no address, and the whole has just their zones.
 spec fn is_union(whole: [AddressRange], a: [AddressRange], b: [AddressRange]) -> Bool {
   every address: Int {
-    (zone_in(a, address) is none and zone_in(whole, address) == zone_in(b, address))
-      or (zone_in(b, address) is none and zone_in(whole, address) == zone_in(a, address))
+    (listed_zone(a, address) is none and listed_zone(whole, address) == listed_zone(b, address))
+      or (listed_zone(b, address) is none
+        and listed_zone(whole, address) == listed_zone(a, address))
   }
 }

@@ -11,8 +11,8 @@ pub fn add_to_listing(edit listing: List<AddressRange>, first: Int, last: Int, a
   proved require every range in listing { range.last < first }
   claim is_listing(listing) and every range in listing { range.last <= last }
   claim every address: Int {
-    zone_in(listing, address)
-      == if first <= address <= last { answer } else { zone_in(old listing, address) }
+    listed_zone(listing, address)
+      == if first <= address <= last { answer } else { listed_zone(old listing, address) }
   }
 
   claim never panics
@@ -63,11 +63,11 @@ pub spec fn is_listing(ranges: [AddressRange]) -> Bool {
 }
 
 // The zone of the last range that covers the address.
-pub spec fn zone_in(ranges: [AddressRange], address: Int) -> Zone? {
+pub spec fn listed_zone(ranges: [AddressRange], address: Int) -> Zone? {
   claim is_zone_of(result, address, ranges)
 
   top = try ranges.last()
-  if covers(top, address) { top.zone } else { zone_in(ranges[..ranges.size - 1], address) }
+  if covers(top, address) { top.zone } else { listed_zone(ranges[..ranges.size - 1], address) }
 }
 
 pub spec fn Difference.holds(self, address: Int) -> Bool { @first <= address <= @last }
@@ -96,19 +96,19 @@ pub spec fn has_address(runs: [Difference], address: Int) -> Bool {
 // Two listings that give the same answers end with the same range, and so on down.
 pub proof fn listings_are_unique(a: [AddressRange], b: [AddressRange]) {
   require is_listing(a), is_listing(b)
-  require every address: Int { zone_in(a, address) == zone_in(b, address) }
+  require every address: Int { listed_zone(a, address) == listed_zone(b, address) }
   decreases a.size
   claim a == b
 
-  if a.last() is some(top) { prove zone_in(a, top.last) == top.zone }
-  if b.last() is some(top) { prove zone_in(b, top.last) == top.zone }
+  if a.last() is some(top) { prove listed_zone(a, top.last) == top.zone }
+  if b.last() is some(top) { prove listed_zone(b, top.last) == top.zone }
   if a.last() is some(x) and b.last() is some(y) {
     if x.first < y.first {
-      prove zone_in(a, y.first - 1) == x.zone and zone_in(b, y.first - 1) != y.zone
+      prove listed_zone(a, y.first - 1) == x.zone and listed_zone(b, y.first - 1) != y.zone
     }
 
     if y.first < x.first {
-      prove zone_in(b, x.first - 1) == y.zone and zone_in(a, x.first - 1) != x.zone
+      prove listed_zone(b, x.first - 1) == y.zone and listed_zone(a, x.first - 1) != x.zone
     }
 
     listings_are_unique(a[..a.size - 1], b[..b.size - 1])

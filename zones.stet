@@ -17,8 +17,8 @@ import ./changes as map_changes { change_order, is_change_order, is_sharing_of, 
 import ./labels { Labeler, Legend }
 import ./pages { NoRoom, PageWriter, Pages }
 import ./runs {
-  add_to_comparison, add_to_listing, has_address, is_comparison, is_listing, listings_are_unique,
-  zone_in,
+  add_to_comparison, add_to_listing, has_address, is_comparison, is_listing, listed_zone,
+  listings_are_unique,
 }
 import ./stretches { Stretches, each_stretch, is_stretch, is_zone_of }
 import ./tree { SearchTree, rank_of }
@@ -57,7 +57,7 @@ spec fn Below.has_answers(self, ends: [Int]) -> Bool {
 }
 
 // What plain searches of the tree's keys, and then of a page, would find.
-spec fn ZoneMap.zone_at(self, address: Int) -> Zone? {
+spec fn ZoneMap.answer_at(self, address: Int) -> Zone? {
   rank = rank_of(address, @tree.keys)
   match @below {
     :pages(pages, legend) => legend.meaning_of(pages.label_at(rank, address))
@@ -66,5 +66,5 @@ spec fn ZoneMap.zone_at(self, address: Int) -> Zone? {
 }
 
 spec fn ZoneMap.describes(self, ranges: [AddressRange]) -> Bool {
-  every address: Int { is_zone_of(@zone_at(address), address, ranges) }
+  every address: Int { is_zone_of(@answer_at(address), address, ranges) }
 }

@@ -19,12 +19,12 @@ spec fn Cells.has_whole_pages(self) -> Bool {
 
 spec fn Cells.size(self) -> Int { @roots.size * page_size }
 
-spec fn key_in(leaf: Leaf, slot: Int) -> i32 {
+spec fn slot_key(leaf: Leaf, slot: Int) -> i32 {
   opaque
   if 0 <= slot < leaf_width { i32.wrap(leaf.load_le32(4 * slot)) } else { padding }
 }
 
-spec fn label_in(leaf: Leaf, slot: Int) -> Label {
+spec fn slot_label(leaf: Leaf, slot: Int) -> Label {
   opaque
   if 0 <= slot < leaf_size { leaf.load_le16(labels_at + 2 * slot) } else { 0 }
 }
@@ -36,7 +36,7 @@ spec fn Cells.key(self, cell: Int) -> i32 {
 
   leaf = cell / leaf_size
   branch = leaf / fanout
-  if cell % leaf_size < leaf_width { return key_in(@leaves[leaf], cell % leaf_size) }
+  if cell % leaf_size < leaf_width { return slot_key(@leaves[leaf], cell % leaf_size) }
   if leaf % fanout < node_width { return @branches[branch][leaf % fanout] }
   if branch % fanout < node_width { return @roots[branch / fanout][branch % fanout] }
   padding
@@ -45,7 +45,7 @@ spec fn Cells.key(self, cell: Int) -> i32 {
 spec fn Cells.label(self, cell: Int) -> Label {
   opaque
   if not (@has_whole_pages() and 0 <= cell < @size()) { return 0 }
-  label_in(@leaves[cell / leaf_size], cell % leaf_size)
+  slot_label(@leaves[cell / leaf_size], cell % leaf_size)
 }
 
 // The keys within each page never fall.
@@ -90,7 +90,7 @@ spec fn splits_node(count: Int, node: Node, key: Int) -> Bool {
 }
 
 spec fn splits_leaf(count: Int, leaf: Leaf, key: Int) -> Bool {
-  every k in 0..leaf_width { (key_in(leaf, k) < key) == (k < count) }
+  every k in 0..leaf_width { (slot_key(leaf, k) < key) == (k < count) }
 }
 
 proof fn cell_splits_page(cells: Cells, page: Int, address: Int, other: Int) {
@@ -124,7 +124,7 @@ proof fn nodes_lead_to_cell(cells: Cells, page: Int, address: Int) {
   }
 
   prove every k in 0..leaf_width {
-    (key_in(cells.leaves[leaf], k) < key) == (k < cell % leaf_size)
+    (slot_key(cells.leaves[leaf], k) < key) == (k < cell % leaf_size)
   } by {
     other = leaf * leaf_size + k
     cell_splits_page(cells, page, address, other)
