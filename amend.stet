@@ -7,11 +7,11 @@ pub fn ZoneMap.amend(self, changes: [Change]) -> ZoneMap fails AmendRefusal {
   claim succeeds == every index in 0..changes.size { @is_verdict(none, index, changes) }
   claim if fails AmendRefusal { faults } { @are_all_faults(faults, changes) }
 
-  // An address that a change names has just the answer that its change calls for.
+  // An address that a change covers has just the answer that its change calls for.
   claim if succeeds {
     every change in changes {
       every address: Int {
-        if change.names(address) {
+        if change.covers(address) {
           match change.action {
             :open(zone) => result.find(address) == zone and @find(address) is none
             :move(zone) => if @find(address) is none {
@@ -29,7 +29,7 @@ pub fn ZoneMap.amend(self, changes: [Change]) -> ZoneMap fails AmendRefusal {
   // Every other address keeps its answer.
   claim if succeeds {
     every address: Int {
-      if every change in changes { not change.names(address) } {
+      if every change in changes { not change.covers(address) } {
         result.find(address) == @find(address)
       }
     }
@@ -46,7 +46,7 @@ pub fn ZoneMap.amend(self, changes: [Change]) -> ZoneMap fails AmendRefusal {
   prove every j in 0..order.size {
     every i in 0..j { changes[order[i]].last < changes[order[j]].first }
   } by {
-    prove not changes[order[i]].names(changes[order[j]].first)
+    prove not changes[order[i]].covers(changes[order[j]].first)
   }
 
   from_listing(@listing_after(changes, order))
@@ -186,7 +186,7 @@ spec fn ZoneMap.is_verdict(self, verdict: Reason?, index: Int, changes: [Change]
     some(:has_zone(at)) => {
       is_alone
         and opens
-        and change.names(at.address)
+        and change.covers(at.address)
         and @answer_at(at.address) == at.zone
         and @is_gap(change.first, at.address - 1)
     }
@@ -208,6 +208,6 @@ spec fn ZoneMap.are_all_faults(self, faults: [Fault], changes: [Change]) -> Bool
 spec fn ZoneMap.is_amended(self, answer: Zone?, address: Int, changes: [Change]) -> Bool {
   opaque
   (every change in changes {
-    if change.names(address) { answer == answer_after(change.action, @answer_at(address)) }
-  }) and (answer == @answer_at(address) or any change in changes { change.names(address) })
+    if change.covers(address) { answer == answer_after(change.action, @answer_at(address)) }
+  }) and (answer == @answer_at(address) or any change in changes { change.covers(address) })
 }

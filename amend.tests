@@ -82,7 +82,7 @@ test "sharing an address is reported before what the map has there" {
   ]
 }
 
-test "changes may name every address, or just the extreme ones" {
+test "changes may cover every address, or just the extreme ones" {
   zone = u32.max_value()
   full = map_in_each_layout([]).amend([opening(lowest, highest, zone)])
   expect full.list() == [span(lowest, highest, zone)]

@@ -17,14 +17,14 @@ pub fn ZoneMap.new(ranges: [AddressRange]) -> ZoneMap fails Refusal {
   claim if succeeds {
     every range in ranges {
       every address: Int {
-        if covers(range, address) { result.find(address) == range.zone }
+        if range.covers(address) { result.find(address) == range.zone }
       }
     }
   }
 
   claim if succeeds {
     every address: Int {
-      if every range in ranges { not covers(range, address) } { result.find(address) is none }
+      if every range in ranges { not range.covers(address) } { result.find(address) is none }
     }
   }
 

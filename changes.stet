@@ -2,7 +2,7 @@
 // two of them.
 import ./ranges { Zone }
 
-// A change names the addresses from `first` to `last`, both included.
+// A change covers the addresses from `first` to `last`, both included.
 pub data Change { first: Int, last: Int, action: Action }
 
 pub type Action =
@@ -10,14 +10,14 @@ pub type Action =
   | move(Zone)  // Puts those that have a zone into this one.
   | withdraw    // Leaves them all with no zone.
 
-// An address, and the index of another change that names it.
+// An address, and the index of another change that covers it.
 pub data SharedAddress { address: Int, other_index: Int }
 
 pub data ZonedAddress { address: Int, zone: Zone }
 
 // A faulty change gets the first of these that applies.
 pub type Reason =
-  | backward                // It ends before it starts, and so names no address.
+  | backward                // It ends before it starts, and so covers no address.
   | shared(SharedAddress)   // This is the lowest address that it shares with another change.
   | has_zone(ZonedAddress)  // It opens addresses, and this is the lowest of them that has a zone.
   | no_zone                 // It moves or withdraws addresses, and none of them has a zone.
@@ -43,7 +43,7 @@ AmendRefusal is Shown {
   fn text(self) -> Text { @faults.map(fault => "{fault}").join("\n") }
 }
 
-// Returns the indexes of the changes that name any address, in order of their first addresses.
+// Returns the indexes of the changes that cover any address, in order of their first addresses.
 pub fn change_order(changes: [Change]) -> List<Int> {
   claim is_change_order(result, changes)
   claim never panics
@@ -96,7 +96,10 @@ pub fn shared_addresses(changes: [Change], order: [Int]) -> List<SharedAddress?>
   found
 }
 
-pub spec fn Change.names(self, address: Int) -> Bool { @first <= address <= @last }
+pub spec fn Change.covers(self, address: Int) -> Bool { @first <= address <= @last }
+
+// An older name for `covers`, which callers' claims may use.
+pub spec fn Change.names(self, address: Int) -> Bool { @covers(address) }
 
 // It has the index of each change that isn't backward once, and their first addresses never fall.
 pub spec fn is_change_order(order: [Int], changes: [Change]) -> Bool {
@@ -117,19 +120,19 @@ pub spec fn is_sharing_of(sharing: SharedAddress?, index: Int, changes: [Change]
     some(at) => {
       0 <= at.other_index < changes.size
         and at.other_index != index
-        and changes[index].names(at.address)
-        and changes[at.other_index].names(at.address)
+        and changes[index].covers(at.address)
+        and changes[at.other_index].covers(at.address)
         and is_alone_below(at.address, index, changes)
     }
     none => is_alone_below(changes[index].last + 1, index, changes)
   }
 }
 
-// No other change names an address of this one that's below `limit`.
+// No other change covers an address of this one that's below `limit`.
 pub spec fn is_alone_below(limit: Int, index: Int, changes: [Change]) -> Bool {
   0 <= index < changes.size and every other_index, other in changes {
     every address: Int {
-      if other_index != index and other.names(address) and changes[index].names(address) {
+      if other_index != index and other.covers(address) and changes[index].covers(address) {
         limit <= address
       }
     }

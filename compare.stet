@@ -9,15 +9,15 @@ pub fn ZoneMap.compare(self, after: ZoneMap) -> List<Difference> {
   // Each run has the right two answers for all of its addresses.
   claim every run in result {
     every address: Int {
-      if run.holds(address) {
+      if run.covers(address) {
         @find(address) == run.before and after.find(address) == run.after
       }
     }
   }
 
-  // It holds every address whose answer differs, and no other.
+  // It covers every address whose answer differs, and no other.
   claim every address: Int {
-    (@find(address) != after.find(address)) == any run in result { run.holds(address) }
+    (@find(address) != after.find(address)) == any run in result { run.covers(address) }
   }
 
   claim never panics
@@ -27,7 +27,7 @@ pub fn ZoneMap.compare(self, after: ZoneMap) -> List<Difference> {
   loop {
     invariant every run in differences {
       every address: Int {
-        if run.holds(address) {
+        if run.covers(address) {
           @answer_at(address) == run.before and after.answer_at(address) == run.after
         }
       }

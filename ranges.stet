@@ -100,9 +100,7 @@ spec fn is_by_first(order: [Int], ranges: [AddressRange]) -> Bool {
   every i in 1..order.size { ranges[order[i - 1]].first <= ranges[order[i]].first }
 }
 
-pub spec fn covers(range: AddressRange, address: Int) -> Bool {
-  range.first <= address <= range.last
-}
+pub spec fn AddressRange.covers(self, address: Int) -> Bool { @first <= address <= @last }
 
 // No range is backward, and no two of them overlap.
 pub spec fn is_sound(ranges: [AddressRange]) -> Bool {
@@ -134,7 +132,7 @@ pub spec fn is_sound_below(limit: Int, ranges: [AddressRange]) -> Bool {
   (every range in ranges { range.first <= range.last }) and every i in 0..ranges.size {
     every j in 0..i {
       every address: Int {
-        if covers(ranges[i], address) and covers(ranges[j], address) { limit <= address }
+        if ranges[i].covers(address) and ranges[j].covers(address) { limit <= address }
       }
     }
   }
@@ -145,8 +143,8 @@ pub spec fn is_clash(lower: ListedRange, upper: ListedRange, ranges: [AddressRan
   is_listed(lower, ranges)
     and is_listed(upper, ranges)
     and lower.index != upper.index
-    and covers(lower.range, upper.range.first)
-    and covers(upper.range, upper.range.first)
+    and lower.range.covers(upper.range.first)
+    and upper.range.covers(upper.range.first)
 }
 
 spec fn is_listed(listed: ListedRange, ranges: [AddressRange]) -> Bool {

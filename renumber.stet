@@ -45,12 +45,12 @@ pub fn ZoneMap.renumber(self, first: Int, last: Int, offset: Int) -> ZoneMap fai
 
   // An overlap names two ranges that are really there, and the lowest address that any two share.
   claim if fails RenumberRefusal.overlap(at) {
-    covers(at.moved, at.address) and covers(at.staying, at.address)
+    at.moved.covers(at.address) and at.staying.covers(at.address)
   }
 
   claim if fails RenumberRefusal.overlap(at) {
     every address: Int {
-      if covers(at.moved, address) {
+      if at.moved.covers(address) {
         @is_renumbered(address - offset, first, last)
           and @answer_at(address - offset) == at.moved.zone
       }
@@ -59,7 +59,7 @@ pub fn ZoneMap.renumber(self, first: Int, last: Int, offset: Int) -> ZoneMap fai
 
   claim if fails RenumberRefusal.overlap(at) {
     every address: Int {
-      if covers(at.staying, address) {
+      if at.staying.covers(address) {
         @stays(address, first, last) and @answer_at(address) == at.staying.zone
       }
     }
@@ -163,8 +163,8 @@ fn merged(moved: [AddressRange], staying: [AddressRange]) -> List<AddressRange>
   claim if fails RenumberRefusal.overlap(at) {
     moved.has(at.moved)
       and staying.has(at.staying)
-      and covers(at.moved, at.address)
-      and covers(at.staying, at.address)
+      and at.moved.covers(at.address)
+      and at.staying.covers(at.address)
       and every address: Int {
         listed_zone(moved, address) is none
           or listed_zone(staying, address) is none

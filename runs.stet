@@ -1,5 +1,5 @@
 // Gathers stretches of addresses, from the lowest up, into runs that are as long as they can be.
-import ./ranges { AddressRange, Zone, covers }
+import ./ranges { AddressRange, Zone }
 import ./stretches { is_zone_of }
 
 // The addresses from `first` to `last`, both included, had one answer and now have another.
@@ -31,7 +31,7 @@ pub fn add_to_comparison(edit runs: List<Difference>, next: Difference) {
   proved require every run in runs { run.last < next.first }
   claim is_comparison(runs) and every run in runs { run.last <= next.last }
   claim every address: Int {
-    if has_address(old runs, address) or (next.holds(address) and next.before != next.after) {
+    if has_address(old runs, address) or (next.covers(address) and next.before != next.after) {
       has_address(runs, address)
     }
   }
@@ -67,10 +67,13 @@ pub spec fn listed_zone(ranges: [AddressRange], address: Int) -> Zone? {
   claim is_zone_of(result, address, ranges)
 
   top = try ranges.last()
-  if covers(top, address) { top.zone } else { listed_zone(ranges[..ranges.size - 1], address) }
+  if top.covers(address) { top.zone } else { listed_zone(ranges[..ranges.size - 1], address) }
 }
 
-pub spec fn Difference.holds(self, address: Int) -> Bool { @first <= address <= @last }
+pub spec fn Difference.covers(self, address: Int) -> Bool { @first <= address <= @last }
+
+// An older name for `covers`, which callers' claims may use.
+pub spec fn Difference.holds(self, address: Int) -> Bool { @covers(address) }
 
 // The runs are in address order and share no address. Each has two different answers, and no two
 // that touch have the same two.
@@ -87,10 +90,10 @@ pub spec fn is_comparison(runs: [Difference]) -> Bool {
 }
 
 pub spec fn has_address(runs: [Difference], address: Int) -> Bool {
-  claim result == any run in runs { run.holds(address) }
+  claim result == any run in runs { run.covers(address) }
 
   top = runs.last() else return false
-  top.holds(address) or has_address(runs[..runs.size - 1], address)
+  top.covers(address) or has_address(runs[..runs.size - 1], address)
 }
 
 // Two listings that give the same answers end with the same range, and so on down.

@@ -1,7 +1,7 @@
 // Cuts the whole line of addresses into stretches, each of which is a range or a gap. A lookup then
 // only has to find its stretch, with no test of whether the address is covered, which the processor
 // would often mispredict.
-import ./ranges { AddressRange, Zone, covers, is_address_order }
+import ./ranges { AddressRange, Zone, is_address_order }
 
 // The ranges are read out of order, so each is fetched this many turns early.
 const look_ahead = 16
@@ -72,7 +72,7 @@ pub spec fn Stretches.describes(self, ranges: [AddressRange]) -> Bool {
 
 pub spec fn is_zone_of(answer: Zone?, address: Int, ranges: [AddressRange]) -> Bool {
   match answer {
-    some(zone) => any range in ranges { covers(range, address) and range.zone == zone }
-    none => every range in ranges { not covers(range, address) }
+    some(zone) => any range in ranges { range.covers(address) and range.zone == zone }
+    none => every range in ranges { not range.covers(address) }
   }
 }

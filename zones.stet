@@ -10,7 +10,7 @@ pub module
 part build, lookup, list, compare, amend, renumber
 
 import ./ranges as address_ranges {
-  address_order, covers, is_address_order, is_clash, is_first_backward, is_sound, is_sound_below,
+  address_order, is_address_order, is_clash, is_first_backward, is_sound, is_sound_below,
   range_text,
 }
 import ./changes as map_changes { change_order, is_change_order, is_sharing_of, shared_addresses }
