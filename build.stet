@@ -48,7 +48,7 @@ fn from_listing(listing: [AddressRange]) -> ZoneMap {
 
 // Returns none if the ranges don't fit in that many pages, or there are more zones than labels.
 fn with_pages(ranges: [AddressRange], order: [Int], max_pages: Size) -> ZoneMap? {
-  proved require is_address_order(order, ranges) and max_pages <= 1 << 48
+  proved require is_address_order(order, ranges) and max_pages <= page_count_limit
   claim if result is some(map) { map.describes(ranges) }
   claim never panics
 

@@ -40,6 +40,8 @@ fn leaf_of_padding() -> Leaf {
 fn block_of(address: Int) -> Int {
   claim is_in_block(address, result)
 
+  // This is (address + 2^31) / 2^32, rounded down. That sum would overflow near the highest
+  // address, so it counts half blocks first, adds one, and then halves the count.
   ((address >> 31) + 1) >> 1
 }
 
@@ -170,6 +172,10 @@ inline fn mask_smaller(key_at: fn(Int) -> i32, key: i32) -> u32 {
   smaller
 }
 
+// A writer reserves 289 leaves for each page, and this keeps their number within an Int. It never
+// limits a map, which has fewer pages than ranges, since no list is longer than this.
+pub const page_count_limit = 1 << 48
+
 // The stretches need more pages or labels than there are.
 pub data NoRoom {}
 
@@ -189,7 +195,7 @@ pub type PageWriter {
 }
 
 pub fn PageWriter.new(max_pages: Size) -> PageWriter {
-  proved require max_pages <= 1 << 48
+  proved require max_pages <= page_count_limit
   claim result.is_valid() and result.next_address() == Int.min_value()
   claim never panics
 

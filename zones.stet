@@ -15,7 +15,7 @@ import ./ranges as address_ranges {
 }
 import ./changes as map_changes { change_order, is_change_order, is_sharing_of, shared_addresses }
 import ./labels { Labeler, Legend }
-import ./pages { NoRoom, PageWriter, Pages }
+import ./pages { NoRoom, PageWriter, Pages, page_count_limit }
 import ./runs {
   add_to_comparison, add_to_listing, has_address, is_comparison, is_listing, listed_zone,
   listings_are_unique,

@@ -1,6 +1,10 @@
 // Why a search of the tree ends at its key's rank.
 part of tree
 
+// No rank or node's number is above this, which shows that a search's arithmetic fits in an Int.
+// It's just a round number with room to spare, since a list has at most 2^48 keys.
+const number_limit = 1 << 62
+
 // The number of nodes in a level, counted from the root's 0. It's also the number of ranks under a
 // node that has this many levels from itself down.
 spec fn fanout_to(level: Int) -> Int {
@@ -23,7 +27,7 @@ spec fn key_at(keys: [Int], index: Int) -> Int {
 // There are more ranks than keys, and every rank up to the number of keys has a node above it.
 spec fn has_shape(key_count: Int, levels: Int, first_rank: Int, node_count: Int) -> Bool {
   levels >= min_levels
-    and key_count < fanout_to(levels) <= 1 << 62
+    and key_count < fanout_to(levels) <= number_limit
     and first_rank == level_start(levels)
     and level_start(levels - 1) + key_count / fanout < node_count <= first_rank
 }
@@ -116,7 +120,7 @@ proof fn path_ends_at_rank(tree: SearchTree, at: Int, level: Int, key: Int) {
 
   require tree.is_on_path(at, level, key)
 
-  claim 0 <= level <= tree.levels and 0 <= at <= 1 << 62
+  claim 0 <= level <= tree.levels and 0 <= at <= number_limit
   claim (at < tree.nodes.size) == (level < tree.levels)
   claim if level == tree.levels { at - tree.first_rank == rank_of(key, tree.keys) }
   if level < tree.levels - 1 { powers_grow(level + 1, tree.levels - 1) }
