@@ -56,8 +56,10 @@ fn with_pages(ranges: [AddressRange], order: [Int], max_pages: Size) -> ZoneMap?
   spec var start = Int.min_value()
   each_stretch(ranges, order, (end, zone) => {
     invariant writer.is_valid() and writer.next_address() == start
-    invariant labeler.is_valid() and every range in ranges { labeler.can_encode(range.zone) }
     invariant has_right_labels(writer, labeler.legend, ranges)
+
+    // The legend stays the kind that was chosen to suit all of these zones.
+    invariant labeler.is_valid() and every range in ranges { labeler.can_encode(range.zone) }
 
     // Each stretch starts where the last one ended, and its addresses all have this zone.
     prove is_stretch(start, end, zone, ranges)

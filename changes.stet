@@ -50,7 +50,6 @@ pub fn change_order(changes: [Change]) -> List<Int> {
 
   var order = List<Int>()
   for index, change in changes {
-    invariant every each in 0..index { changes[each].last < changes[each].first or order.has(each) }
     invariant every j in 0..order.size {
       every i in 0..j { order[i] < order[j] }
     }

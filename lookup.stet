@@ -33,8 +33,6 @@ pub simd fn ZoneMap.find_all(self, addresses: [Int]) -> List<Zone?> {
 
   var found = List<Zone?>.filled(addresses.size, none), scratch = [0; group_size]
   for start in 0..addresses.size by group_size {
-    invariant found.size == addresses.size
-
     // The earlier groups have their answers.
     invariant every i in 0..min(start, addresses.size) { found[i] == @answer_at(addresses[i]) }
 

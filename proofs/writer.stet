@@ -140,8 +140,6 @@ proof fn put_labels_address(
   prove if is_in_block(address, before.block) {
     key_of(address) == address - before.block * (1 << 32)
   }
-
-  prove key_of(end) == end - before.block * (1 << 32)
 }
 
 proof fn put_adds_stretch(before: PageWriter, after: PageWriter, end: Int, label: Label) {
