@@ -92,7 +92,7 @@ The refusal prints as one line for each fault. Stet's log escapes line breaks an
 
 In a listing, ranges that touch and have the same zone come back as one. A comparison is a list of `Difference`, each with its `first` and `last` address and its answers `before` and `after`, either of which may be none. Runs that touch and have the same two answers come back as one.
 
-demo/main.stet shows the six calls so far, and catches both of their kinds of refusal.
+demo/main.stet shows all seven calls, and catches each of the three kinds of refusal.
 
     stet build demo/main.stet -o tmp/demo && tmp/demo
 

@@ -1,5 +1,5 @@
-// A program that uses the package. It sorts a few parcels, tries a table with a mistake, and then
-// amends its map.
+// A program that makes all seven of the package's calls. It sorts a few parcels, tries a table with
+// a mistake, and then amends and renumbers its map.
 import zones { AddressRange, Change, Zone, ZoneMap }
 
 const ranges: List<AddressRange> = [
@@ -26,10 +26,17 @@ fn main() {
   _ = ZoneMap.new(ranges + [mistake]) catch refusal { Console.print("refused: {refusal}") }
 
   print_amendment(map)
+  print_renumbering(map)
 }
 
 fn zone_name(answer: Zone?) -> Text {
   if answer is some(zone) { "zone {zone}" } else { "no zone" }
+}
+
+fn print_listing(map: ZoneMap) {
+  for range in map.list() {
+    Console.print("{range.first} to {range.last} is in zone {range.zone}")
+  }
 }
 
 fn print_amendment(map: ZoneMap) {
@@ -40,10 +47,7 @@ fn print_amendment(map: ZoneMap) {
   ]
 
   amended = map.amend(changes)
-  for range in amended.list() {
-    Console.print("{range.first} to {range.last} is in zone {range.zone}")
-  }
-
+  print_listing(amended)
   for run in map.compare(amended) {
     Console.print(
       "{run.first} to {run.last} went from {zone_name(run.before)} to {zone_name(run.after)}"
@@ -52,4 +56,11 @@ fn print_amendment(map: ZoneMap) {
 
   // The same changes are faulty the second time.
   _ = amended.amend(changes) catch refusal { Console.print("{refusal}") }
+}
+
+fn print_renumbering(map: ZoneMap) {
+  print_listing(map.renumber(20_000, 24_999, 10_000))
+
+  // This would put the block on a range that stays.
+  _ = map.renumber(20_000, 24_999, -3000) catch refusal { Console.print("refused: {refusal}") }
 }

@@ -1,6 +1,6 @@
 import system { FakeLog, FakeStdout }
 
-test "the demo sorts its parcels, names the clash, and amends its map" {
+test "the demo sorts its parcels, names the clash, and amends and renumbers its map" {
   var stdout = FakeStdout.new()
   code = with Console = edit stdout, Log = FakeLog.new() { main() }
   expect code == 0
@@ -18,5 +18,9 @@ test "the demo sorts its parcels, names the clash, and amends its map" {
     "24000 to 24999 went from zone 3 to no zone",
     "change 1 opens address 17500, which is in zone 3",
     "change 2 has no address with a zone",
+    "10000 to 14999 is in zone 1",
+    "15000 to 17499 is in zone 2",
+    "30000 to 34999 is in zone 3",
+    "refused: a renumbered range (17000 to 21999, zone 3) and one that stays (15000 to 17499, zone 2) would both cover address 17000",
   ]
 }
