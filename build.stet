@@ -56,7 +56,7 @@ fn with_pages(ranges: [AddressRange], order: [Int], max_pages: Size) -> ZoneMap?
   spec var start = Int.min_value()
   each_stretch(ranges, order, (end, zone) => {
     invariant writer.is_valid() and writer.next_address() == start
-    invariant has_right_labels(writer, labeler.legend, ranges)
+    invariant has_right_labels(writer, labeler.legend(), ranges)
 
     // The legend stays the kind that was chosen to suit all of these zones.
     invariant labeler.is_valid() and every range in ranges { labeler.can_encode(range.zone) }
@@ -71,7 +71,7 @@ fn with_pages(ranges: [AddressRange], order: [Int], max_pages: Size) -> ZoneMap?
   }
 
   (pages, page_ends) = writer.finish()
-  ZoneMap { tree: SearchTree.new(page_ends), below: :pages(pages, labeler.legend) }
+  ZoneMap { tree: SearchTree.new(page_ends), below: :pages(pages, labeler.legend()) }
 }
 
 fn without_pages(ranges: [AddressRange], order: [Int]) -> ZoneMap {

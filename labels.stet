@@ -34,51 +34,55 @@ pub spec fn Legend.meaning_of(self, label: Label) -> Zone? {
   }
 }
 
-// Gives out labels while a map is built, and keeps their legend.
-pub type Labeler { pub readonly legend: Legend, indexes: Map<Zone?, Int> = Map() }
+// A legend that's still being made. Its Map has each zone's label so far.
+pub type Labeler = direct | numbered(Map<Zone?, Int>)
 
 pub fn Labeler.new(ranges: [AddressRange]) -> Labeler {
   claim result.is_valid() and every range in ranges { result.can_encode(range.zone) }
 
-  Labeler {
-    legend: if ranges.all(range => range.zone < gap_label) { :direct } else { :numbered([]) },
-  }
+  if ranges.all(range => range.zone < gap_label) { :direct } else { :numbered(Map()) }
 }
 
 // Returns the zone's label, and numbers the zone if it needs that and is new.
 pub inline fn Labeler.encode(edit self, zone: Zone?) -> Label fails NoRoom {
+  spec before = (old self).legend()
+
   proved require @is_valid() and @can_encode(zone)
   claim if succeeds {
-    @is_valid() and @legend.has(result) and @legend.meaning_of(result) == zone
+    @is_valid() and @legend().has(result) and @legend().meaning_of(result) == zone
   }
 
   // The labels that were given out before keep their meanings.
-  claim (@legend is :direct) == ((old self).legend is :direct)
+  claim (self is :direct) == (before is :direct)
   claim every label: Label {
-    if (old self).legend.has(label) {
-      @legend.has(label) and @legend.meaning_of(label) == (old self).legend.meaning_of(label)
+    if before.has(label) {
+      @legend().has(label) and @legend().meaning_of(label) == before.meaning_of(label)
     }
   }
 
   claim never panics
 
-  match edit @legend {
+  match edit self {
     :direct => Label(zone else gap_label)
-    :numbered(zones) => {
-      index = @indexes.get_or_insert(zone, zones.size)
-      if index == zones.size { zones.push(zone) }
-      Label.of(index) else fail NoRoom {}
-    }
+    :numbered(labels) => Label.of(labels.get_or_insert(zone, labels.size)) else fail NoRoom {}
   }
 }
 
-// `indexes` says where each zone is in a numbered legend.
+pub fn Labeler.legend(self) -> Legend {
+  match self {
+    :direct => :direct
+    :numbered(labels) => :numbered(labels.keys())
+  }
+}
+
+// Each numbered zone's label is its index among the keys.
 pub spec fn Labeler.is_valid(self) -> Bool {
-  if @legend is :numbered(zones) {
-    every zone, index in @indexes { 0 <= index < zones.size and zones[index] == zone }
+  if self is :numbered(labels) {
+    labels.size <= Label.max_value() + 1
+      and every i, entry in labels.entry_list() { entry.value == i }
   }
 }
 
 pub spec fn Labeler.can_encode(self, answer: Zone?) -> Bool {
-  if @legend is :direct and answer is some(zone) { zone < gap_label }
+  if self is :direct and answer is some(zone) { zone < gap_label }
 }
