@@ -166,7 +166,7 @@ bench/main.stet times both calls beside a plain binary search, which takes five 
 
 bench/upkeep.stet times the other jobs, with a hundred thousand ranges and as many changes. Listing takes about 15 ms, comparing 15 to 25 ms, amending 15 to 55 ms and renumbering 15 to 30 ms, refused or not.
 
-Those lookup times are for the faster of a map's two layouts, which has *pages*. A map gets no pages if it's small, has over 65,535 zones, or is thinly spread, as it would be over all 12-digit addresses. **A few dozen distant ranges are enough to make a map thinly spread,** even if a hundred thousand others are close together. Its answers are the same, but all of its lookups are about twice as slow, and not just those of the distant ranges.
+The table's times are for the faster of a map's two layouts, which has *pages*. A map gets no pages if it's small, has over 65,535 zones, or is thinly spread, as it would be over all 12-digit addresses. **A few dozen distant ranges are enough to make a map thinly spread,** even if a hundred thousand others are close together. Its answers are the same, but all of its lookups are about twice as slow, and not just those of the distant ranges.
 
 A hundred thousand ranges of 11-digit addresses take 0.7 to 1.7 MB, depending on how many gaps they have and how far they're spread. That leaves out the list of zones that a map with pages keeps if any zone is 65,535 or larger. With 65,000 large zones, a map can take over 2 MB.
 
